@@ -1,0 +1,84 @@
+// A garden is a desert and the seeds that lie in it. It doesn't record when each was buried or who
+// called the rain, so neither of those can change the bloom.
+import ./plots { Plot, plot_count }
+
+pub type Gardener = marigold | violet
+
+pub fn Gardener.rival(self) -> Gardener {
+  if self == :marigold { :violet } else { :marigold }
+}
+
+// Each drop that a plant drinks opens one flower, which scores the plant's `worth`.
+pub table Seed | title: Str   | worth: Int | in_pouch: Int {
+  poppy        | "Poppy"      | 1          | 4
+  lily         | "Ghost lily" | 5          | 3
+  ironwood     | "Ironwood"   | 2          | 3
+}
+
+pub type Soil = rock | sand | loam | wash
+
+// The cloud swells as seeds are buried, and gives this rain once there are `from_seeds` of them.
+pub table Rain | title: Str | drops: Int | from_seeds: Int {
+  sprinkle     | "Sprinkle" | 1          | 0
+  soaking      | "Soaking"  | 2          | 12
+  downpour     | "Downpour" | 4          | 16
+}
+
+pub fn rain_for(seed_count: Int) -> Rain {
+  if seed_count >= Rain.downpour.from_seeds { return :downpour }
+  if seed_count >= Rain.soaking.from_seeds { :soaking } else { :sprinkle }
+}
+
+// How many whole drops a plot of this soil holds after the rain.
+pub fn Soil.holds(self, rain: Rain) -> Int {
+  match self {
+    :rock => 0
+    :sand => rain.drops
+    :loam => rain.drops + 1
+    :wash => rain.drops + 2
+  }
+}
+
+pub data Plant { seed: Seed, owner: Gardener }
+pub data Planting { seed: Seed, plot: Plot }
+pub data Bed { soil: Soil, plant: Plant? = none }
+
+pub fn Bed.is_bare(self) -> Bool { @soil != :rock and @plant is none }
+
+pub data Garden { beds: List<Bed> } where beds.size == plot_count
+
+pub fn Garden.seed_count(self) -> Int { @beds.count(bed => bed.plant is not none) }
+
+pub fn Garden.left_in_pouch(self, owner: Gardener, seed: Seed) -> Int {
+  seed.in_pouch - @beds.count(bed => bed.plant == Plant { seed, owner })
+}
+
+pub fn Garden.allows(self, owner: Gardener, planting: Planting) -> Bool {
+  @beds[planting.plot].is_bare() and @left_in_pouch(owner, planting.seed) > 0
+}
+
+pub fn Garden.after(self, owner: Gardener, planting: Planting) -> Garden {
+  var beds = @beds
+  beds[planting.plot].plant = Plant { seed: planting.seed, owner }
+  Garden { beds }
+}
+
+// Everything that this gardener could bury next.
+pub fn Garden.choices(self, owner: Gardener) -> List<Planting> {
+  claim every planting: Planting { result.has(planting) == @allows(owner, planting) }
+
+  all_plantings().filter(planting => @allows(owner, planting))
+}
+
+fn all_plantings() -> List<Planting> {
+  claim every planting: Planting { result.has(planting) }
+
+  var found = List<Planting>()
+  for plot in 0..plot_count {
+    invariant every planting: Planting { planting.plot >= plot or found.has(planting) }
+
+    for seed in Seed.all { found.push(Planting { seed, plot }) }
+  }
+
+  found
+}

@@ -1,0 +1,37 @@
+// The shape of the board: seven rows of six-sided plots, numbered in reading order.
+
+pub const row_lengths = [6, 7, 8, 9, 8, 7, 6]
+pub const plot_count = 51
+
+pub type Plot = Int where 0 <= it < plot_count
+
+// A column is half a plot wide, since each row is shifted by half a plot from the next.
+pub data Place { row: Int, column: Int }
+
+pub const places: List<Place> = lay_out_rows()
+pub const neighbors: List<List<Plot>> = places.map(plots_around)
+
+fn lay_out_rows() -> List<Place> {
+  var found = List<Place>()
+  for row, length in row_lengths {
+    for index in 0..length { found.push(Place { row, column: indent(row) + 2 * index }) }
+  }
+
+  found
+}
+
+fn indent(row: Int) -> Int { 9 - row_lengths[row] }
+
+fn plots_around(center: Place) -> List<Plot> {
+  [(-1, -1), (-1, 1), (0, -2), (0, 2), (1, -1), (1, 1)].filter_map(((down, across)) => {
+    plot_at(Place { row: center.row + down, column: center.column + across })
+  })
+}
+
+pub fn plot_at(place: Place) -> Plot? { Plot.of(try places.find(place)) }
+
+// A plot is named by its row's letter and its number in that row, as in "D5".
+pub fn plot_name(plot: Plot) -> Text {
+  Place { row, column } = places[plot]
+  "{"ABCDEFG"[row..row + 1]}{(column - indent(row)) / 2 + 1}"
+}

@@ -1,0 +1,11 @@
+expect places.size == plot_count
+expect [plot_name(0), plot_name(25), plot_name(50)] == ["A1", "D5", "G6"]
+
+test "the middle plot has six neighbors, and a corner has three" {
+  expect neighbors[25].map(plot_name) == ["C4", "C5", "D4", "D6", "E4", "E5"]
+  expect neighbors[0].map(plot_name) == ["A2", "B1", "B2"]
+}
+
+test "a plot is its neighbor's neighbor" (one: Plot, other: Plot) {
+  expect neighbors[one].has(other) == neighbors[other].has(one)
+}
