@@ -9,7 +9,8 @@ pub type Plot = Int where 0 <= it < plot_count
 pub data Place { row: Int, column: Int }
 
 pub const places: List<Place> = lay_out_rows()
-pub const neighbors: List<List<Plot>> = places.map(plots_around)
+pub const neighbors: List<List<Plot>> = places.map(place => ring(place, 1))
+pub const two_steps_from: List<List<Plot>> = places.map(place => ring(place, 2))
 
 fn lay_out_rows() -> List<Place> {
   var found = List<Place>()
@@ -22,10 +23,14 @@ fn lay_out_rows() -> List<Place> {
 
 fn indent(row: Int) -> Int { 9 - row_lengths[row] }
 
-fn plots_around(center: Place) -> List<Plot> {
-  [(-1, -1), (-1, 1), (0, -2), (0, 2), (1, -1), (1, 1)].filter_map(((down, across)) => {
-    plot_at(Place { row: center.row + down, column: center.column + across })
-  })
+// The plots that are exactly this many steps from the center.
+fn ring(center: Place, steps: Int) -> List<Plot> {
+  places.filter(place => distance(center, place) == steps).filter_map(plot_at)
+}
+
+fn distance(from: Place, to: Place) -> Int {
+  down = (from.row - to.row).abs()
+  max(down, (down + (from.column - to.column).abs()) / 2)
 }
 
 pub fn plot_at(place: Place) -> Plot? { Plot.of(try places.find(place)) }

@@ -9,3 +9,5 @@ test "the middle plot has six neighbors, and a corner has three" {
 test "a plot is its neighbor's neighbor" (one: Plot, other: Plot) {
   expect neighbors[one].has(other) == neighbors[other].has(one)
 }
+
+expect two_steps_from[0].map(plot_name) == ["A3", "B3", "C1", "C2", "C3"]

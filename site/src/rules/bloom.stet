@@ -1,0 +1,103 @@
+// Works out the week after the rain: what each plant reaches for each day, and what that scores.
+import ./garden { Garden, Gardener, Plant, Rain, rain_for }
+import ./plots { Plot, neighbors, plot_count, two_steps_from }
+import ./soil { Sip, drunk_from, serve }
+
+pub const day_count = 7
+pub const last_poppy_day = 3
+pub const ironwood_wakes = 4
+
+// Every drop that's drunk after the shower, in the order of the days.
+pub fn bloom(garden: Garden) -> List<Sip> { bloom_after(rain_for(garden.seed_count()), garden) }
+
+// The same for any rain, which a forecast needs.
+pub fn bloom_after(rain: Rain, garden: Garden) -> List<Sip> {
+  // Plants never drink more whole drops from a plot than its soil holds.
+  claim every plot: Plot {
+    drunk_from(result, plot) <= garden.beds[plot].soil.holds(rain)
+  }
+
+  var water = garden.beds.map(bed => bed.soil.holds(rain))
+  var sips = List<Sip>(), yesterday = List<Sip>(), trees = List<Plot>()
+  for day in 1..=day_count {
+    invariant water.size == plot_count
+    invariant every plot: Plot {
+      water[plot] >= 0
+        and water[plot] + drunk_from(sips, plot) == garden.beds[plot].soil.holds(rain)
+    }
+
+    today = serve(reaches_on(day, garden, yesterday, trees), edit water)
+    if day == ironwood_wakes { trees = today.map(sip => sip.plant) }
+    sips.extend(today)
+    yesterday = today
+  }
+
+  sips
+}
+
+// `trees` has the ironwoods that have woken, which are what casts shade.
+fn reaches_on(day: Int, garden: Garden, yesterday: [Sip], trees: [Plot]) -> List<Sip> {
+  var reaches = List<Sip>()
+  for plot in 0..plot_count {
+    plant = garden.beds[plot].plant else continue
+    home = Sip { day, plant: plot, from: plot }
+    match plant.seed {
+      :poppy => reach_as_poppy(home, edit reaches)
+      :ironwood => reach_as_ironwood(home, garden, yesterday, edit reaches)
+      :lily => if trees.any(tree => neighbors[plot].has(tree)) { reaches.push(home) }
+    }
+  }
+
+  reaches
+}
+
+// A poppy drinks at home from the first day, and robs all its neighbors from the second.
+fn reach_as_poppy(home: Sip, edit reaches: List<Sip>) {
+  if home.day > last_poppy_day { return }
+  reaches.push(home)
+  if home.day == 1 { return }
+  for from in neighbors[home.plant] { reaches.push(Sip { ..home, from }) }
+}
+
+// An ironwood drinks at home to wake. On each of the next two days its roots go a step farther,
+// into bare plots, from wherever it drank the day before.
+fn reach_as_ironwood(home: Sip, garden: Garden, yesterday: [Sip], edit reaches: List<Sip>) {
+  steps = home.day - ironwood_wakes
+  if steps == 0 { reaches.push(home) }
+  if steps is not 1..=2 { return }
+
+  tips = yesterday.filter(sip => sip.plant == home.plant)
+  ring = if steps == 1 { neighbors[home.plant][..] } else { two_steps_from[home.plant][..] }
+  for from in ring {
+    if garden.beds[from].is_bare() and tips.any(tip => neighbors[tip.from].has(from)) {
+      reaches.push(Sip { ..home, from })
+    }
+  }
+}
+
+pub data Score { marigold: Int = 0, violet: Int = 0 }
+
+pub fn Score.of(self, gardener: Gardener) -> Int {
+  if gardener == :marigold { @marigold } else { @violet }
+}
+
+// It's negative for the gardener who's behind.
+pub fn Score.lead_of(self, gardener: Gardener) -> Int { @of(gardener) - @of(gardener.rival()) }
+
+pub fn score(garden: Garden, sips: [Sip]) -> Score {
+  var total = Score {}
+  for sip in sips {
+    Plant { seed, owner } = drinker(garden, sip)
+    if owner == :marigold { total.marigold += seed.worth } else { total.violet += seed.worth }
+  }
+
+  total
+}
+
+pub fn drinker(garden: Garden, sip: Sip) -> Plant {
+  garden.beds[sip.plant].plant else panic("only a plant can drink")
+}
+
+pub fn final_score(garden: Garden) -> Score { score(garden, bloom(garden)) }
+
+pub fn score_after(rain: Rain, garden: Garden) -> Score { score(garden, bloom_after(rain, garden)) }

@@ -1,0 +1,48 @@
+// Shares out the soil's water. Nothing else takes any, so whatever the plants reach for, they can't
+// drink more than there is.
+import ./plots { Plot, plot_count }
+
+// On this day, the plant that's buried at `plant` drinks one whole drop from the plot `from`.
+pub data Sip { day: Int, plant: Plot, from: Plot }
+
+// Returns the sips that are drunk, out of those that the plants reach for on one day. A drop can't
+// be split and no plant comes first, so a plot that hasn't a drop for each of them serves none.
+pub fn serve(reaches: [Sip], edit water: List<Int>) -> List<Sip> {
+  proved require water.size == plot_count and every plot: Plot { water[plot] >= 0 }
+  claim water.size == plot_count
+  claim every plot: Plot {
+    water[plot] >= 0 and water[plot] + drunk_from(result, plot) == (old water)[plot]
+  }
+
+  var waiting = count_by_plot(reaches), served = List<Sip>()
+  for at, sip in reaches {
+    invariant water.size == plot_count and waiting.size == plot_count
+    invariant every plot: Plot { waiting[plot] >= drunk_from(reaches[at..], plot) }
+    invariant every plot: Plot {
+      water[plot] >= 0 and water[plot] + drunk_from(served, plot) == (old water)[plot]
+    }
+
+    if waiting[sip.from] <= water[sip.from] {
+      waiting[sip.from] -= 1
+      water[sip.from] -= 1
+      served.push(sip)
+    }
+  }
+
+  served
+}
+
+pub fn drunk_from(sips: [Sip], plot: Plot) -> Int { sips.count(sip => sip.from == plot) }
+
+fn count_by_plot(sips: [Sip]) -> List<Int> {
+  claim result.size == plot_count and every plot: Plot { result[plot] == drunk_from(sips, plot) }
+
+  var counts = List.filled(plot_count, 0)
+  for at, sip in sips {
+    invariant every plot: Plot { counts[plot] == drunk_from(sips[..at], plot) }
+
+    counts[sip.from] += 1
+  }
+
+  counts
+}
