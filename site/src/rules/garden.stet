@@ -58,7 +58,7 @@ pub fn Garden.allows(self, owner: Gardener, planting: Planting) -> Bool {
 }
 
 pub fn Garden.after(self, owner: Gardener, planting: Planting) -> Garden {
-  var beds = @beds
+  var beds = copy @beds
   beds[planting.plot].plant = Plant { seed: planting.seed, owner }
   Garden { beds }
 }

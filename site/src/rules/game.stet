@@ -1,0 +1,100 @@
+// Whose turn it is, what they may do, and when the shower comes.
+import ./bloom { bloom }
+import ./garden { Garden, Gardener, Planting }
+
+// Nobody may call the shower until this many seeds are buried.
+pub const opening_seeds = 6
+
+// If nobody calls, the cloud bursts by itself at this many.
+pub const bursting_seeds = 16
+
+pub type Move = plant(Planting) | call
+
+pub type Refusal = has_rained | too_early | already_called | rock | taken | none_left
+
+pub type Game {
+  pub readonly garden: Garden,
+  pub readonly turn: Gardener,
+  pub readonly caller: Gardener? = none,
+  pub readonly buried: Int = 0,
+  // The shower falls as soon as this many seeds are buried.
+  pub readonly rains_at: Int = bursting_seeds,
+}
+  claim @buried == @garden.seed_count() and @buried <= @rains_at <= bursting_seeds + 1
+  claim if @caller is none { @rains_at == bursting_seeds }
+
+pub fn Game.new(garden: Garden, first: Gardener) -> Game {
+  require garden.seed_count() == 0
+
+  Game { garden, turn: first }
+}
+
+pub fn Game.seeds_to_go(self) -> Int { @rains_at - @buried }
+
+pub fn Game.has_rained(self) -> Bool { @seeds_to_go() == 0 }
+
+pub fn Game.allows(self, move: Move) -> Bool { @refusal(move) is none }
+
+pub fn Game.refusal(self, move: Move) -> Refusal? {
+  if @has_rained() { return :has_rained }
+  match move {
+    :call if @caller is not none => :already_called
+    :call if @buried < opening_seeds => :too_early
+    :call => none
+    :plant(planting) if @garden.allows(@turn, planting) => none
+    :plant(planting) if @garden.beds[planting.plot].soil == :rock => :rock
+    :plant(planting) if @garden.beds[planting.plot].plant is not none => :taken
+    :plant(_) => :none_left
+  }
+}
+
+// This is the only way that a game changes.
+pub fn Game.play(edit self, move: Move) {
+  claim succeeds == old @allows(move)
+  claim if fails { identical(self, old self) }
+
+  // There's no second shower, since nothing at all can be played after the first.
+  claim if old @has_rained() { fails }
+
+  // A call comes once, after the opening. It buries nothing, and leaves the rival two moves.
+  claim if move is :call {
+    succeeds == old (@caller is none and opening_seeds <= @buried < bursting_seeds)
+  }
+
+  claim if succeeds and move is :call {
+    @garden == old @garden
+      and @caller == some(old @turn)
+      and @turn == (old @turn).rival()
+      and @seeds_to_go() == 2
+  }
+
+  // Each seed brings the shower one nearer, and the turn passes unless it has been called.
+  claim if succeeds and move is :plant(planting) {
+    @garden == (old @garden).after(old @turn, planting)
+      and @seeds_to_go() == old @seeds_to_go() - 1
+      and @caller == old @caller
+      and (@turn == old @turn) == (@caller is not none)
+  }
+
+  // Nobody's seed is ever dug up or replaced.
+  claim every plot, bed in old @garden.beds { bed.plant is none or @garden.beds[plot] == bed }
+
+  if @refusal(move) is some(refusal) { fail refusal }
+  match move {
+    :call => {
+      @caller = @turn
+      @rains_at = @buried + 2
+      @turn = @turn.rival()
+    }
+    :plant(planting) => {
+      @garden = @garden.after(@turn, planting)
+      @buried += 1
+      if @caller is none { @turn = @turn.rival() }
+    }
+  }
+}
+
+// The same seeds in the same desert give the same bloom, however the two games got there.
+pub proof fn same_seeds_bloom_alike(one: Game, other: Game) {
+  claim if one.garden.beds == other.garden.beds { bloom(one.garden) == bloom(other.garden) }
+}

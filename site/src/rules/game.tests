@@ -1,0 +1,49 @@
+import ./desert { desert }
+import ./helpers { all_of, ironwood, lily, poppy }
+
+fn after_opening() -> Game {
+  var game = Game(all_of(:sand), :marigold)
+  for name in ["A1", "A2", "A3", "A4", "A5", "A6"] {
+    expect game.play(:call) fails Refusal.too_early
+    game.play(:plant(lily(name)))
+  }
+
+  game
+}
+
+test "a call gives the rival two moves, and then it rains" {
+  var game = after_opening()
+  game.play(:call)
+  expect game.play(:call) fails Refusal.already_called
+  for name in ["D1", "D2"] {
+    expect game.turn == :violet and not game.has_rained()
+    game.play(:plant(poppy(name)))
+  }
+
+  expect game.has_rained()
+  expect game.play(:call) fails Refusal.has_rained
+  expect game.play(:plant(poppy("D3"))) fails Refusal.has_rained
+}
+
+test "a refused seed says why" {
+  game = after_opening()
+  expect game.refusal(:plant(ironwood("A1"))) == :taken
+  expect game.refusal(:plant(lily("D5"))) == :none_left
+  expect Game(all_of(:rock), :violet).refusal(:plant(poppy("D5"))) == :rock
+}
+
+test "whenever the call comes, there's a seed to bury until it rains" (
+  number: u8,
+  picks: [u8; 17],
+) {
+  calls_at = each(opening_seeds..=bursting_seeds)
+  var game = Game(desert(number), :marigold)
+  while not game.has_rained() {
+    if game.buried == calls_at { game.play(:call) }
+    choices = game.garden.choices(game.turn)
+    expect not choices.is_empty()
+    game.play(:plant(choices[picks[game.buried] % choices.size]))
+  }
+
+  expect game.buried == if calls_at == 16 { 16 } else { calls_at + 2 }
+}
