@@ -1,0 +1,27 @@
+import ./helpers { all_of, ironwood, named, poppy, sown }
+
+// Only a row of five plots isn't rock, which is few enough to work out by hand.
+fn strip() -> Garden {
+  var garden = all_of(:rock)
+  for name in ["D1", "D2", "D3", "D5", "D7"] { garden.beds[named(name)].soil = :wash }
+  garden
+}
+
+test "every pair of plots is tested with every pair of seeds" {
+  expect test_call(all_of(:sand), :marigold).tested == (51 * 50 / 2) * 9
+}
+
+test "the last seed of a kind can't be buried twice" {
+  garden = sown(all_of(:sand), [], violet: [ironwood("A1"), ironwood("G6")])
+  expect test_call(garden, :marigold).tested == (49 * 48 / 2) * 8
+}
+
+test "a tie counts as an upset" {
+  // Marigold's poppies score 4 each and the ironwood 2. Two lone poppies score only 6.
+  safe = test_call(sown(strip(), [poppy("D1"), ironwood("D2"), poppy("D3")]), :marigold)
+  expect (safe.tested, safe.upsets, safe.strongest.lead) == (9, 0, 4)
+  expect (safe.strongest.first, safe.strongest.second) == (poppy("D5"), poppy("D7"))
+
+  tied = test_call(sown(strip(), [ironwood("D1"), ironwood("D2"), ironwood("D3")]), :marigold)
+  expect (tied.tested, tied.upsets, tied.strongest.lead) == (9, 1, 0)
+}
