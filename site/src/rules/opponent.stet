@@ -1,0 +1,74 @@
+// The three opponents, and how each chooses a move.
+import random
+import ./game { Game, Move }
+import ./garden { Planting }
+import ./outlook { Weighing, best_by, best_plan, promise, weigh }
+import ./replies { Verdict, can_reply, lead_after, test_call }
+
+// An opponent won't call if more than `daring` percent of your replies would upset it.
+pub table Opponent | title: Str   | daring: Int {
+  jackrabbit       | "Jackrabbit" | 8
+  coyote           | "Coyote"     | 15
+  tortoise         | "Tortoise"   | 0
+}
+
+// A call comes with the test that it passed, so that the page can tell the player their chances.
+pub type Decision = plant(Planting) | call(Verdict)
+
+// `whim` seeds the small mistakes that the two weaker opponents make.
+pub fn decide(opponent: Opponent, game: Game, whim: Int) -> Decision {
+  require not game.has_rained()
+
+  // It never calls until it has found what the best of all your pairs of last moves would do.
+  claim if result is :call(verdict) {
+    game.allows(:call) and every first: Planting, second: Planting {
+      if can_reply(game.garden, game.turn, first, second) {
+        lead_after(game.garden, game.turn, first, second) >= verdict.strongest.lead
+      }
+    }
+  }
+
+  // The tortoise never calls a shower that it could lose or tie.
+  claim if opponent == :tortoise and result is :call(_) {
+    every first: Planting, second: Planting {
+      if can_reply(game.garden, game.turn, first, second) {
+        lead_after(game.garden, game.turn, first, second) > 0
+      }
+    }
+  }
+
+  if game.allows(:call) {
+    weighing = weigh(game)
+    if prefers_calling(opponent, weighing) { return :call(weighing.call) }
+  }
+
+  :plant(choose_seed(opponent, game, whim))
+}
+
+// All three take a sure win. The jackrabbit also gambles for the fun of it, and the coyote when
+// planting on looks like losing.
+fn prefers_calling(opponent: Opponent, weighing: Weighing) -> Bool {
+  Weighing { plant, call } = weighing
+  if call.upsets == 0 { return true }
+  call.upsets * 100 <= opponent.daring * call.tested and (opponent == :jackrabbit or plant.lead < 0)
+}
+
+fn choose_seed(opponent: Opponent, game: Game, whim: Int) -> Planting {
+  var rng = random.new(whim)
+  match opponent {
+    :jackrabbit => best_by(game, choice => promise(game, choice, :early_call) + rng.below(12))
+    _ if game.caller is not none => best_last_seed(game)
+    :coyote => best_by(game, choice => {
+      promise(game, choice, :early_call) + promise(game, choice, :full_cloud) + rng.below(6)
+    })
+    :tortoise => best_plan(game).planting
+  }
+}
+
+fn best_last_seed(game: Game) -> Planting {
+  if game.seeds_to_go() == 2 {
+    return test_call(game.garden, game.turn.rival()).strongest.first
+  }
+
+  best_by(game, choice => promise(game, choice, :full_cloud))
+}
