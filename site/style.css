@@ -29,6 +29,37 @@ h1 { margin: 0 auto 0 0; font-size: 1.7rem; font-style: italic; font-weight: 500
 
 #board { display: block; width: 100%; height: auto; border-radius: 14px }
 
+aside { display: grid; gap: 0.85rem }
+aside p, aside h2, aside h3 { margin: 0 }
+aside p { font-size: 0.875rem; line-height: 1.4; color: var(--muted-foreground) }
+
+.headline { font-size: 1.55rem; line-height: 1.2 }
+
+/* Seeds */
+
+.pouch { display: grid; grid-template-columns: repeat(3, minmax(0, 1fr)); gap: 0.45rem }
+.habit { grid-column: 1 / -1; min-height: 2lh }
+.slice { display: block; width: 100%; height: auto; margin-bottom: 0.3rem }
+
+.tile {
+  display: grid;
+  grid-template-columns: 100%;
+  gap: 0;
+  padding: 0 0 0.35rem;
+  overflow: hidden;
+  border: 2px solid var(--border);
+  border-radius: var(--radius);
+  background: var(--card);
+  font-size: 0.875rem;
+  line-height: 1.3;
+  text-align: center;
+}
+
+.tile small { font-size: 0.75rem; color: var(--muted-foreground) }
+.tile:hover:enabled { border-color: var(--muted-foreground) }
+.tile[aria-pressed="true"]:enabled { border-color: #f6dcaa; background: #33291c }
+.tile:disabled { opacity: 0.35 }
+
 @media (max-width: 56rem) {
   main { grid-template-columns: minmax(0, 1fr); padding: 0.5rem }
 }

@@ -1,23 +1,41 @@
 // The canvas that the game is played on.
 import browser
+import ./hand
 import ./paint/brush { start_picture }
-import ./paint/layout
-import ./paint/scene { Scene, paint_scene }
-import ./rules/desert { desert }
+import ./paint/layout { Point, plot_under }
+import ./paint/scene { Scene, paint_rim, paint_scene }
+import ./rules/garden { rain_for }
+import ./rules/plots { Plot }
+import ./session
 
 // This keeps the picture sharp on a dense screen, without having to measure the canvas.
 const pixels_per_unit = 1.8
 
-live picture = Scene { garden: desert(1), rain: :sprinkle }
+live picture = Scene {
+  garden: session.current.garden,
+  rain: rain_for(session.current.buried),
+  latest: if session.moves.last() is some(:plant(planting)) { planting.plot } else { none },
+}
+
+fn plot_at_pointer(event: PointerEvent) -> Plot? {
+  scale = layout.width / event.width
+  plot_under(Point { x: event.x * scale, y: event.y * scale })
+}
+
+fn press(event: PointerEvent) {
+  hand.hold_over(plot_at_pointer(event))
+  hand.bury()
+}
 
 pub view Board() {
   task repaint {
-    restart on @picture
+    restart on @picture, hand.cursor
 
     await next_draw()
     pen = document.element("canvas#board").get_context("2d") else return
     start_picture(pen, pixels_per_unit)
     paint_scene(pen, @picture)
+    if hand.cursor is some(plot) { paint_rim(pen, plot, "white") }
   }
 
   <canvas
@@ -26,5 +44,8 @@ pub view Board() {
     height={layout.height * pixels_per_unit}
     role="img"
     aria-label="The desert"
+    on.pointermove={hand.hold_over(plot_at_pointer(event))}
+    on.pointerleave={hand.hold_over(none)}
+    on.click={press(event)}
   ></canvas>
 }

@@ -1,4 +1,5 @@
 // Whose turn it is, what they may do, and when the shower comes.
+import json { Json }
 import ./bloom { bloom }
 import ./garden { Garden, Gardener, Planting }
 
@@ -9,6 +10,7 @@ pub const opening_seeds = 6
 pub const bursting_seeds = 16
 
 pub type Move = plant(Planting) | call
+pub Move is Json
 
 pub type Refusal = has_rained | too_early | already_called | rock | taken | none_left
 

@@ -1,8 +1,10 @@
 // A garden is a desert and the seeds that lie in it. It doesn't record when each was buried or who
 // called the rain, so neither of those can change the bloom.
+import json { Json }
 import ./plots { Plot, plot_count }
 
 pub type Gardener = marigold | violet
+pub Gardener is Json
 
 pub fn Gardener.rival(self) -> Gardener {
   if self == :marigold { :violet } else { :marigold }
@@ -14,6 +16,8 @@ pub table Seed | title: Str   | worth: Int | in_pouch: Int {
   lily         | "Ghost lily" | 5          | 3
   ironwood     | "Ironwood"   | 2          | 3
 }
+
+pub Seed is Json
 
 pub type Soil = rock | sand | loam | wash
 
@@ -40,7 +44,10 @@ pub fn Soil.holds(self, rain: Rain) -> Int {
 }
 
 pub data Plant { seed: Seed, owner: Gardener }
+
 pub data Planting { seed: Seed, plot: Plot }
+pub Planting is Json
+
 pub data Bed { soil: Soil, plant: Plant? = none }
 
 pub fn Bed.is_bare(self) -> Bool { @soil != :rock and @plant is none }

@@ -1,4 +1,5 @@
 // The three opponents, and how each chooses a move.
+import json { Json }
 import random
 import ./game { Game, Move }
 import ./garden { Planting }
@@ -11,6 +12,8 @@ pub table Opponent | title: Str   | daring: Int {
   coyote           | "Coyote"     | 15
   tortoise         | "Tortoise"   | 0
 }
+
+pub Opponent is Json
 
 // A call comes with the test that it passed, so that the page can tell the player their chances.
 pub type Decision = plant(Planting) | call(Verdict)

@@ -1,0 +1,36 @@
+// The seed that the player is holding, and the plot that it's held over.
+import widgets/toasts
+import ./rules/garden { Planting, Seed }
+import ./rules/plots { Plot }
+import ./session
+
+var picked = Seed.poppy
+pub var cursor: Plot? = none
+
+// Once the kind that was picked runs out, the hand holds the first kind that's left.
+pub live seed = if left(@picked) > 0 {
+  @picked
+} else {
+  Seed.all.first_where(kind => left(kind) > 0) else @picked
+}
+
+pub fn left(kind: Seed) -> Int {
+  session.current.garden.left_in_pouch(session.current.turn, kind)
+}
+
+pub fn pick(kind: Seed) {
+  if left(kind) > 0 { @picked = kind }
+}
+
+pub fn hold_over(plot: Plot?) { @cursor = plot }
+
+pub fn bury() {
+  plot = @cursor else return
+  planting = Planting { seed: @seed, plot }
+  match session.current.refusal(:plant(planting)) {
+    none => session.play(:plant(planting))
+    some(:rock) => toasts.show("Nothing grows on a rock.", duration: 2s)
+    some(:taken) => toasts.show("That plot already has a seed.", duration: 2s)
+    else => {}
+  }
+}

@@ -1,0 +1,72 @@
+// What the page tests do at the board.
+import json
+import test_tabs { BrowserTab, TestColor, css, open_blank_tab }
+import ./paint/layout { Point, center_of }
+import ./rules/game { Move }
+import ./rules/garden { Planting }
+import ./rules/helpers { named }
+import ./rules/journal { Journal, Setup }
+import ./rules/opponent { Opponent }
+
+// The tests use desert 1, where "." is sand, "l" is loam, "w" is the wash and "#" is rock.
+//
+//     A      . . . . . .
+//     B     # . . . # . #
+//     C    . . . . l l l l
+//     D   l l l l l w w l w
+//     E    w w w w w l w w
+//     F     l l l w . l l
+//     G      . . l l . .
+pub fn open_game(
+  seeds: [Planting],
+  opponent: Opponent? = none,
+  is_phone: Bool = false,
+) -> BrowserTab {
+  tab = open_blank_tab()
+  if is_phone { tab.add_touch_screen() }
+  tab.resize(if is_phone { 390 } else { 1366 }, 800)
+  setup = Setup { desert_number: 1, opponent, first: :marigold }
+  journal = Journal { setup, moves: seeds.map(planting => Move.plant(planting)) }
+  tab.store(:local, "game", json.encode(journal))
+  tab.visit("/")
+  tab.set_frame_rate(2)
+  tab
+}
+
+pub fn on_screen(tab: BrowserTab, point: Point) -> Point {
+  scale = tab.bounding_box(css("#board")).width / layout.width
+  Point { x: point.x * scale, y: point.y * scale }
+}
+
+pub fn point_at_plot(tab: BrowserTab, name: Str) {
+  at = on_screen(tab, center_of(named(name)))
+  tab.point_at(css("#board"), at.x, at.y)
+}
+
+pub fn click_plot(tab: BrowserTab, name: Str) {
+  point_at_plot(tab, name)
+  tab.pointer_down()
+  tab.pointer_up()
+}
+
+pub fn pick(tab: BrowserTab, title: Str) { tab.click(css(".tile b", text: title)) }
+
+pub fn text_of(tab: BrowserTab, selector: Str) -> Text { tab.texts(css(selector)).join(" | ") }
+
+pub fn color_at(tab: BrowserTab, point: Point) -> TestColor {
+  at = on_screen(tab, point)
+  tab.color_at(css("#board"), at.x, at.y)
+}
+
+pub type Paint = marigold | violet | water | other
+
+pub fn paint_at(tab: BrowserTab, point: Point) -> Paint {
+  TestColor { r, g, b, .. } = color_at(tab, point)
+  if r > 200 and b < 80 { return :marigold }
+  if b > g + 70 { return :violet }
+  if b > r + 30 { :water } else { :other }
+}
+
+pub fn marker_on(tab: BrowserTab, name: Str) -> Paint {
+  paint_at(tab, center_of(named(name)).moved(-16.0, -8.0))
+}
