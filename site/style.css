@@ -33,7 +33,11 @@ aside { display: grid; gap: 0.85rem }
 aside p, aside h2, aside h3 { margin: 0 }
 aside p { font-size: 0.875rem; line-height: 1.4; color: var(--muted-foreground) }
 
+.marigold { color: #ffb347 }
+.violet { color: #c79bff }
+
 .headline { font-size: 1.55rem; line-height: 1.2 }
+.news { min-height: 2lh }
 
 /* Seeds */
 
@@ -59,6 +63,10 @@ aside p { font-size: 0.875rem; line-height: 1.4; color: var(--muted-foreground) 
 .tile:hover:enabled { border-color: var(--muted-foreground) }
 .tile[aria-pressed="true"]:enabled { border-color: #f6dcaa; background: #33291c }
 .tile:disabled { opacity: 0.35 }
+
+/* Calling */
+
+.call { width: 100%; min-height: 2.75rem; font-size: 1rem }
 
 @media (max-width: 56rem) {
   main { grid-template-columns: minmax(0, 1fr); padding: 0.5rem }

@@ -1,16 +1,20 @@
+import widgets/dialog
 import widgets/toasts
 import ./board { Board }
 import ./pouch { Pouch }
-import ./session
+import ./scales { CallButton }
+import ./status { Status }
 
 view Page() {
   <main class="dark">
     <header><h1>"Call the One Shower"</h1></header>
     <section class="desert"><Board/></section>
     <aside>
-      <h2 class="headline">"{session.name_of(session.current.turn)}’s turn"</h2>
+      <Status/>
       <Pouch/>
+      <CallButton/>
     </aside>
+    <dialog.ConfirmDialog/>
     <toasts.ToastList/>
   </main>
 }

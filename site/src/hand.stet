@@ -14,9 +14,7 @@ pub live seed = if left(@picked) > 0 {
   Seed.all.first_where(kind => left(kind) > 0) else @picked
 }
 
-pub fn left(kind: Seed) -> Int {
-  session.current.garden.left_in_pouch(session.current.turn, kind)
-}
+pub fn left(kind: Seed) -> Int { session.current.garden.left_in_pouch(session.player, kind) }
 
 pub fn pick(kind: Seed) {
   if left(kind) > 0 { @picked = kind }
@@ -25,6 +23,7 @@ pub fn pick(kind: Seed) {
 pub fn hold_over(plot: Plot?) { @cursor = plot }
 
 pub fn bury() {
+  if not session.can_play { return }
   plot = @cursor else return
   planting = Planting { seed: @seed, plot }
   match session.current.refusal(:plant(planting)) {

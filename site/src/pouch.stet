@@ -23,7 +23,7 @@ pub view Pouch() {
         disabled={hand.left(seed) == 0}
         on.click={hand.pick(seed)}
       >
-        <Slice key={session.current.turn.name} plant={Plant { seed, owner: session.current.turn }}/>
+        <Slice key={session.player.name} plant={Plant { seed, owner: session.player }}/>
         <span><b>{seed.title}</b>" ×{hand.left(seed)}"</span>
         <small>"{seed.worth.with_noun("point", "points")} a drop"</small>
       </button>

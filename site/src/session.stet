@@ -1,25 +1,66 @@
 // The game that's being played. It's saved in the browser after every move.
 import storage
+import worker
 import ./rules/game { Move }
 import ./rules/garden { Gardener }
 import ./rules/journal { Journal, Setup }
+import ./rules/opponent { decide }
+import ./rules/replies { Verdict }
 
-const first_visit = Setup { desert_number: 1, opponent: none, first: :marigold }
+const first_visit = Setup { desert_number: 1, opponent: :jackrabbit, first: :marigold }
+
+// The player gets this long to see their own seed land.
+const opponent_pause = 700ms
 
 live saved = storage.slot("game", Journal { setup: first_visit })
 
 pub live setup = @saved.value.setup
 pub live moves = @saved.value.moves
+pub live opponent_verdict = @saved.value.verdict
 pub live current = @saved.value.game()
 
+// The gardener whose pouch and chances the page shows.
+pub live player: Gardener = if @setup.opponent is none { @current.turn } else { :marigold }
+pub live can_play = not @current.has_rained() and @current.turn == @player
+pub live is_opponents_turn = not @current.has_rained() and @current.turn != @player
+
 pub fn name_of(gardener: Gardener) -> Text {
-  if gardener == :marigold { "Marigold" } else { "Violet" }
+  match (gardener, @setup.opponent) {
+    (:marigold, none) => "Marigold"
+    (:violet, none) => "Violet"
+    (:marigold, some(_)) => "You"
+    (:violet, some(rival)) => rival.title
+  }
 }
 
 // The move is dropped if another tab has changed the game since this one last heard.
-pub fn play(move: Move) {
+pub fn play(move: Move, verdict: Verdict? = none) {
   seen = @saved.value
+  next = Journal {
+    ..seen,
+    moves: seen.moves + [move],
+    verdict: if move is :call { verdict } else { seen.verdict },
+  }
+
   @saved.change(journal => {
-    if journal == seen { journal = Journal { ..seen, moves: seen.moves + [move] } }
+    if journal == seen { journal = next }
   })
+}
+
+task play_opponent {
+  run while @is_opponents_turn
+  restart on @saved.value
+
+  rival = @setup.opponent else return
+  position = @current
+  whim = Random.below(1_000_000)
+  await sleep(opponent_pause)
+
+  // If a worker can't be loaded, it's better to hold up the page for a moment than never to move.
+  decision =
+    await worker.run(() => decide(rival, position, whim)) else decide(rival, position, whim)
+  match decision {
+    :plant(planting) => play(:plant(planting))
+    :call(verdict) => play(:call, verdict: verdict)
+  }
 }

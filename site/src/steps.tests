@@ -4,7 +4,7 @@ import test_tabs { BrowserTab, TestColor, css, open_blank_tab }
 import ./paint/layout { Point, center_of }
 import ./rules/game { Move }
 import ./rules/garden { Planting }
-import ./rules/helpers { named }
+import ./rules/helpers { ironwood, lily, named, poppy }
 import ./rules/journal { Journal, Setup }
 import ./rules/opponent { Opponent }
 
@@ -69,4 +69,17 @@ pub fn paint_at(tab: BrowserTab, point: Point) -> Paint {
 
 pub fn marker_on(tab: BrowserTab, name: Str) -> Paint {
   paint_at(tab, center_of(named(name)).moved(-16.0, -8.0))
+}
+
+// In a sprinkle each of marigold's poppies leaves one of violet's ironwoods too dry to wake.
+pub fn poppy_rush() -> List<Planting> {
+  [poppy("D3"), ironwood("C2"), poppy("D7"), ironwood("C7"), poppy("F4"), ironwood("F5")]
+}
+
+// The same with the colors swapped, and violet to move.
+pub fn caught_napping() -> List<Planting> {
+  [
+    ironwood("C2"), poppy("D3"), ironwood("C7"), poppy("D7"), ironwood("F5"), poppy("F4"),
+    lily("A1"),
+  ]
 }

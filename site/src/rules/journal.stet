@@ -4,12 +4,16 @@ import ./desert { desert }
 import ./game { Game, Move }
 import ./garden { Gardener }
 import ./opponent { Opponent }
+import ./replies { Verdict }
 
 // An opponent always plays violet. With none, two people share the page.
 pub data Setup { desert_number: Int, opponent: Opponent?, first: Gardener }
 pub Setup is Json
 
-pub data Journal { setup: Setup, moves: List<Move> = [] } where replay(setup, moves) is not none
+// `verdict` is what the opponent found when it tested its call.
+pub data Journal { setup: Setup, moves: List<Move> = [], verdict: Verdict? = none }
+  where replay(setup, moves) is not none
+
 pub Journal is Json
 
 pub fn Journal.game(self) -> Game {

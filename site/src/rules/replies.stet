@@ -1,4 +1,5 @@
 // Tests a call before it's made, by blooming every pair of last seeds that the rival could bury.
+import json { Json }
 import ./bloom { final_score }
 import ./garden { Garden, Gardener, Planting }
 
@@ -7,6 +8,7 @@ pub data Reply { first: Planting, second: Planting, lead: Int }
 
 // `upsets` counts the tested pairs after which the caller doesn't win.
 pub data Verdict { tested: Int, upsets: Int, strongest: Reply }
+pub Verdict is Json
 
 pub spec fn can_reply(garden: Garden, caller: Gardener, first: Planting, second: Planting) -> Bool {
   rival = caller.rival()

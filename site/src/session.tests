@@ -1,0 +1,73 @@
+import test_tabs { open_tab, wait }
+import ./rules/helpers { ironwood, lily, poppy }
+import ./steps { caught_napping, click_plot, open_game, pick, poppy_rush, text_of }
+
+with test_tabs
+
+test "the opponent answers a seed, and a click while it thinks does nothing" {
+  tab = open_tab("/")
+  click_plot(tab, "D5")
+  click_plot(tab, "A1")
+  expect text_of(tab, ".headline") == "Jackrabbit is thinking…"
+  expect text_of(tab, ".news") == "You buried a poppy at D5."
+  tab.reload()
+  wait(1s)
+  expect text_of(tab, ".headline") == "Your turn"
+  expect tab.is_disabled("Calling opens in 4 seeds")
+}
+
+test "with the game open in two tabs, the opponent still moves once" {
+  tab = open_tab("/")
+  other = open_tab("/")
+  click_plot(tab, "D5")
+  wait(3s)
+  for either in [tab, other] { expect either.is_visible("Calling opens in 4 seeds") }
+  expect text_of(tab, ".news") == text_of(other, ".news")
+}
+
+test "a call can be thought better of, and once made gives the rival two seeds" {
+  tab = open_game(poppy_rush())
+  tab.click("Call the shower")
+  tab.click("Not yet")
+  expect text_of(tab, ".headline") == "Marigold’s turn"
+  tab.click("Call the shower")
+  tab.click("Let it rain")
+  expect text_of(tab, ".headline") == "Violet’s last two seeds"
+  expect tab.is_disabled("The shower is called")
+  click_plot(tab, "A1")
+  expect text_of(tab, ".headline") == "Violet’s last seed"
+}
+
+test "a call is dropped if another tab moves while it's being confirmed" {
+  tab = open_game(poppy_rush())
+  tab.click("Call the shower")
+  click_plot(open_tab("/"), "A1")
+  tab.click("Let it rain")
+  expect text_of(tab, ".headline") == "Violet’s turn"
+}
+
+test "the jackrabbit takes a gamble that the tortoise won't, and tells you the odds" {
+  tab = open_game(caught_napping(), opponent: :jackrabbit)
+  wait(1s)
+  expect text_of(tab, ".headline") == "Your last two seeds"
+
+  // The 41 bare plots make 820 pairs, and each of a pair can have a poppy or a lily.
+  expect text_of(tab, ".news")
+    == "Jackrabbit called the shower! It tested all 3,280 pairs of seeds you could bury, and 19 would win or tie."
+  tab.close()
+
+  careful = open_game(caught_napping(), opponent: :tortoise)
+  wait(1s)
+  expect text_of(careful, ".headline") == "Your turn"
+}
+
+test "the tortoise calls when nothing can catch it" {
+  seeds = [
+    ironwood("A1"), poppy("E2"), ironwood("A2"), poppy("D7"), ironwood("B3"), poppy("E5"),
+    lily("G1"), poppy("B2"), lily("G6"),
+  ]
+  tab = open_game(seeds, opponent: :tortoise)
+  wait(1s)
+  expect text_of(tab, ".news")
+    == "Tortoise called the shower! It tested all 2,223 pairs of seeds you could bury, and none would win or tie."
+}
