@@ -35,6 +35,7 @@ aside p { font-size: 0.875rem; line-height: 1.4; color: var(--muted-foreground) 
 
 .marigold { color: #ffb347 }
 .violet { color: #c79bff }
+.water { color: #b4e2f5 }
 
 .headline { font-size: 1.55rem; line-height: 1.2 }
 .news { min-height: 2lh }
@@ -67,6 +68,18 @@ aside p { font-size: 0.875rem; line-height: 1.4; color: var(--muted-foreground) 
 /* Calling */
 
 .call { width: 100%; min-height: 2.75rem; font-size: 1rem }
+
+/* The forecast */
+
+.caption { min-height: 2lh; margin: 0.5rem 0 0; font-size: 0.875rem; text-align: center; color: var(--muted-foreground) }
+
+.forecast { display: grid; grid-template-columns: repeat(3, minmax(0, 1fr)); gap: 0.45rem }
+.forecast .tile { padding-top: 0.35rem; align-content: space-between }
+.points { font-size: 1.2rem; font-weight: 700; font-variant-numeric: tabular-nums }
+
+aside h3 { grid-column: 1 / -1; display: flex; align-items: center; gap: 0.6rem; font-size: 1.1rem; white-space: nowrap }
+aside h3 progress { flex: 1; min-width: 0 }
+aside h3 small { font: 0.8rem var(--font-sans); color: var(--muted-foreground) }
 
 @media (max-width: 56rem) {
   main { grid-template-columns: minmax(0, 1fr); padding: 0.5rem }

@@ -1,10 +1,10 @@
 // The canvas that the game is played on.
 import browser
+import ./forecast
 import ./hand
 import ./paint/brush { start_picture }
 import ./paint/layout { Point, plot_under }
-import ./paint/scene { Scene, paint_rim, paint_scene }
-import ./rules/garden { rain_for }
+import ./paint/scene { Scene, paint_scene }
 import ./rules/plots { Plot }
 import ./session
 
@@ -12,9 +12,13 @@ import ./session
 const pixels_per_unit = 1.8
 
 live picture = Scene {
-  garden: session.current.garden,
-  rain: rain_for(session.current.buried),
-  latest: if session.moves.last() is some(:plant(planting)) { planting.plot } else { none },
+  garden: forecast.preview,
+  buried: session.current.buried,
+  rain: forecast.rain,
+  forecast: forecast.sips,
+  just_planted: if session.moves.last() is some(:plant(planting)) { planting.plot } else { none },
+  cursor: hand.cursor,
+  change: forecast.change,
 }
 
 fn plot_at_pointer(event: PointerEvent) -> Plot? {
@@ -29,13 +33,12 @@ fn press(event: PointerEvent) {
 
 pub view Board() {
   task repaint {
-    restart on @picture, hand.cursor
+    restart on @picture
 
     await next_draw()
     pen = document.element("canvas#board").get_context("2d") else return
     start_picture(pen, pixels_per_unit)
     paint_scene(pen, @picture)
-    if hand.cursor is some(plot) { paint_rim(pen, plot, "white") }
   }
 
   <canvas

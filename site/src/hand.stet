@@ -14,6 +14,14 @@ pub live seed = if left(@picked) > 0 {
   Seed.all.first_where(kind => left(kind) > 0) else @picked
 }
 
+// What a click would bury, if it would bury anything.
+pub live trial = allowed_planting()
+
+fn allowed_planting() -> Planting? {
+  planting = Planting { seed: @seed, plot: try @cursor }
+  if session.can_play and session.current.allows(:plant(planting)) { planting } else { none }
+}
+
 pub fn left(kind: Seed) -> Int { session.current.garden.left_in_pouch(session.player, kind) }
 
 pub fn pick(kind: Seed) {

@@ -2,7 +2,9 @@
 import browser
 import ../rules/garden { Soil }
 import ../rules/plots { Plot }
-import ./brush { Pen, between, blend, curve, outline, oval, polygon, rgb, scatter, trace_path }
+import ./brush {
+  Color, Pen, between, blend, curve, outline, oval, polygon, rgb, scatter, trace_path,
+}
 import ./layout { Point, center_of, half_plot, height, horizon, row_height, width }
 
 const saguaros = [
@@ -92,12 +94,14 @@ pub fn paint_plot(pen: Pen, plot: Plot, soil: Soil, wetness: F64, growth: F64) {
   }
 }
 
-pub fn paint_drop(pen: Pen, at: Point, size: F64, color: Str, edge: Str) {
+pub const water = rgb(0xb4e2f5)
+
+pub fn paint_drop(pen: Pen, at: Point, size: F64, color: Color) {
   pen.begin_path()
   pen.move_to(at.x, at.y - size * 1.5)
   pen.arc(at.x, at.y + size * 0.3, size, -0.55, 3.69)
   pen.close_path()
-  pen.fill_style = color
+  pen.fill_style = color.css()
   pen.fill()
-  outline(pen, size * 0.2, edge)
+  outline(pen, size * 0.2, color.toward(rgb(0x201020), 0.5).css())
 }

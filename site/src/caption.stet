@@ -1,0 +1,36 @@
+// The line under the board, which says in words what the picture shows.
+import ./forecast
+import ./hand
+import ./paint/scene { signed }
+import ./rules/garden { Gardener }
+import ./rules/plots { Plot, plot_name }
+import ./session { name_of }
+
+pub view Caption() {
+  <p class="caption" aria-live="polite">
+    if hand.cursor is some(plot) { {describe(plot)} } else { <Legend/> }
+  </p>
+}
+
+view Legend() {
+  "Drops show what each plot would hold after a {forecast.rain.name}."
+  if forecast.is_on {
+    " Their color shows who would drink them: "
+    <b class="marigold">{name_of(:marigold)}</b>", "
+    <b class="violet">{name_of(:violet)}</b>" or "
+    <b class="water">"nobody"</b>"."
+  }
+}
+
+fn describe(plot: Plot) -> Text {
+  bed = session.current.garden.beds[plot]
+  drops = bed.soil.holds(forecast.rain).with_noun("drop", "drops")
+  ground = "{plot_name(plot)} is {bed.soil.name}, and holds {drops} after a {forecast.rain.name}."
+  if bed.plant is some(plant) {
+    return "{ground} {name_of(plant.owner)} buried this {plant.seed.title.lower_ascii()}."
+  }
+
+  change = forecast.change else return ground
+  gains = Gardener.all.map(gardener => "{name_of(gardener)} {signed(change.of(gardener))}")
+  "{ground} {hand.seed.title} here: {gains.join(", ")}."
+}

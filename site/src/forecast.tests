@@ -1,0 +1,51 @@
+import test_tabs { BrowserTab }
+import ./paint/layout { drop_spot }
+import ./rules/helpers { ironwood, lily, named, poppy }
+import ./steps { Paint, click_plot, open_game, paint_at, pick, point_at_plot, poppy_rush, text_of }
+
+with test_tabs
+
+fn drops_in(tab: BrowserTab, name: Str, count: Int) -> List<Paint> {
+  List.filled_by(count, slot => paint_at(tab, drop_spot(named(name), slot, count).moved(0.0, 2.0)))
+}
+
+test "a seed that's held over a plot shows what it would gain and steal" {
+  tab = open_game([ironwood("E4")])
+  expect text_of(tab, ".points") == "38 : 0 | 38 : 0 | 38 : 0"
+
+  // In a sprinkle the poppy dries out its four neighbors of loam, and the roots can't get to the
+  // three plots behind. They lose the poppy's own plot too.
+  point_at_plot(tab, "E3")
+  expect text_of(tab, ".caption")
+    == "E3 is wash, and holds 3 drops after a sprinkle. Poppy here: Marigold −16, Violet +15."
+  expect text_of(tab, ".points") == "22 : 15 | 34 : 15 | 34 : 15"
+}
+
+test "the drops are those of the chosen rain, in the colors of who would drink them" {
+  tab = open_game([ironwood("E4"), poppy("E3")])
+  expect drops_in(tab, "D4", 2) == [:violet, :violet]
+  pick(tab, "Downpour")
+  expect drops_in(tab, "D4", 5) == [:violet, :violet, :marigold, :water, :water]
+  tab.click("Forecasts")
+  expect drops_in(tab, "D4", 5).all(paint => paint == :water)
+  expect text_of(tab, ".points") == ""
+}
+
+test "the forecast counts the rival's two last seeds toward the cloud" {
+  tab = open_game(poppy_rush() + [lily("A1"), lily("A2"), lily("A3")])
+  expect text_of(tab, ".forecast small")
+    == "bursts in 7 seeds | if called soon | if called later | if nobody calls"
+  click_plot(tab, "A4")
+  expect text_of(tab, ".forecast small")
+    == "bursts in 6 seeds | won’t fall | if called soon | if nobody calls"
+}
+
+test "once the shower is called, the board shows only the rain that's coming" {
+  tab = open_game(poppy_rush() + [lily("A1"), lily("A2"), lily("A3")])
+  pick(tab, "Downpour")
+  tab.click("Call the shower")
+  tab.click("Let it rain")
+  click_plot(tab, "A4")
+  expect text_of(tab, ".forecast [aria-pressed=true] b") == "Sprinkle"
+  expect text_of(tab, ".forecast :disabled b") == "Soaking | Downpour"
+}
