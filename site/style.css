@@ -29,7 +29,8 @@ h1 { margin: 0 auto 0 0; font-size: 1.7rem; font-style: italic; font-weight: 500
 
 #board { display: block; width: 100%; height: auto; border-radius: 14px }
 
-aside { display: grid; gap: 0.85rem }
+aside { display: grid; gap: clamp(0.6rem, 12dvh - 4.6rem, 1.75rem) }
+h2, h3 { font-family: var(--font-heading); letter-spacing: 0 }
 aside p, aside h2, aside h3 { margin: 0 }
 aside p { font-size: 0.875rem; line-height: 1.4; color: var(--muted-foreground) }
 
@@ -37,7 +38,7 @@ aside p { font-size: 0.875rem; line-height: 1.4; color: var(--muted-foreground) 
 .violet { color: #c79bff }
 .water { color: #b4e2f5 }
 
-.headline { font-size: 1.55rem; line-height: 1.2 }
+.headline { font-size: 1.75rem; line-height: 1.2 }
 .news { min-height: 2lh }
 
 /* Seeds */
@@ -67,6 +68,21 @@ aside p { font-size: 0.875rem; line-height: 1.4; color: var(--muted-foreground) 
 
 /* Calling */
 
+.scales { display: grid; grid-template-columns: 1fr 1fr; gap: 0.2rem 0.75rem }
+.scales > :not(.pan) { grid-column: 1 / -1 }
+.scales p { min-height: 4.2rem; text-align: center }
+.pan b { display: block; font-size: 1rem; color: var(--foreground) }
+
+.balance { width: 100%; max-height: 5rem; fill: none; stroke: #c9a36b; stroke-width: 2.5; stroke-linecap: round }
+.balance .cords { stroke-width: 1 }
+.balance .dish { fill: #c9a36b }
+.balance .sprout { fill: #79b86f; stroke: none }
+.balance .raindrop { fill: #b4e2f5; stroke: none }
+
+@media (prefers-reduced-motion: no-preference) {
+  .balance g { transition: rotate 0.7s cubic-bezier(0.3, 1.6, 0.5, 1) }
+}
+
 .call { width: 100%; min-height: 2.75rem; font-size: 1rem }
 
 /* The forecast */
@@ -77,7 +93,7 @@ aside p { font-size: 0.875rem; line-height: 1.4; color: var(--muted-foreground) 
 .forecast .tile { padding-top: 0.35rem; align-content: space-between }
 .points { font-size: 1.2rem; font-weight: 700; font-variant-numeric: tabular-nums }
 
-aside h3 { grid-column: 1 / -1; display: flex; align-items: center; gap: 0.6rem; font-size: 1.1rem; white-space: nowrap }
+aside h3 { grid-column: 1 / -1; display: flex; align-items: center; gap: 0.6rem; font-size: 1.2rem; white-space: nowrap }
 aside h3 progress { flex: 1; min-width: 0 }
 aside h3 small { font: 0.8rem var(--font-sans); color: var(--muted-foreground) }
 

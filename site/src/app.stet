@@ -4,7 +4,7 @@ import ./board { Board }
 import ./caption { Caption }
 import ./forecast { Forecast, ForecastSwitch }
 import ./pouch { Pouch }
-import ./scales { CallButton }
+import ./scales { Scales }
 import ./status { Status }
 
 view Page() {
@@ -15,7 +15,7 @@ view Page() {
       <Status/>
       <Pouch/>
       <Forecast/>
-      <CallButton/>
+      <Scales/>
     </aside>
     <dialog.ConfirmDialog/>
     <toasts.ToastList/>
