@@ -97,6 +97,16 @@ aside h3 { grid-column: 1 / -1; display: flex; align-items: center; gap: 0.6rem;
 aside h3 progress { flex: 1; min-width: 0 }
 aside h3 small { font: 0.8rem var(--font-sans); color: var(--muted-foreground) }
 
+/* The bloom */
+
+.scoreboard { display: grid; grid-template-columns: 1fr 1fr; gap: 0.45rem; margin: 0; text-align: center }
+.scoreboard div { display: block; padding: 0.7rem; border: 2px solid; border-radius: var(--radius); background: var(--card) }
+.scoreboard dt { color: inherit; font-size: 1rem; font-weight: 600 }
+.scoreboard dd { margin: 0; font-size: 3.25rem; font-weight: 700; line-height: 1.1; font-variant-numeric: tabular-nums }
+
+.playback { display: flex; align-items: center; gap: 0.75rem; white-space: nowrap; font-variant-numeric: tabular-nums }
+.playback input { flex: 1; min-width: 0 }
+
 @media (max-width: 56rem) {
   main { grid-template-columns: minmax(0, 1fr); padding: 0.5rem }
 }

@@ -2,9 +2,11 @@ import widgets/dialog
 import widgets/toasts
 import ./board { Board }
 import ./caption { Caption }
+import ./days { Days }
 import ./forecast { Forecast, ForecastSwitch }
 import ./pouch { Pouch }
 import ./scales { Scales }
+import ./shower
 import ./status { Status }
 
 view Page() {
@@ -12,10 +14,14 @@ view Page() {
     <header><h1>"Call the One Shower"</h1><ForecastSwitch/></header>
     <section class="desert"><Board/><Caption/></section>
     <aside>
-      <Status/>
-      <Pouch/>
-      <Forecast/>
-      <Scales/>
+      if shower.is_on {
+        <Days/>
+      } else {
+        <Status/>
+        <Pouch/>
+        <Forecast/>
+        <Scales/>
+      }
     </aside>
     <dialog.ConfirmDialog/>
     <toasts.ToastList/>

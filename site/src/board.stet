@@ -5,8 +5,10 @@ import ./hand
 import ./paint/brush { start_picture }
 import ./paint/layout { Point, plot_under }
 import ./paint/scene { Scene, paint_scene }
+import ./paint/week { paint_week }
 import ./rules/plots { Plot }
 import ./session
+import ./shower
 
 // This keeps the picture sharp on a dense screen, without having to measure the canvas.
 const pixels_per_unit = 1.8
@@ -33,12 +35,16 @@ fn press(event: PointerEvent) {
 
 pub view Board() {
   task repaint {
-    restart on @picture
+    restart on @picture, shower.is_on, shower.time
 
     await next_draw()
     pen = document.element("canvas#board").get_context("2d") else return
     start_picture(pen, pixels_per_unit)
-    paint_scene(pen, @picture)
+    if shower.is_on {
+      paint_week(pen, session.current.garden, shower.sips, shower.time)
+    } else {
+      paint_scene(pen, @picture)
+    }
   }
 
   <canvas

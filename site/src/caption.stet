@@ -4,11 +4,21 @@ import ./hand
 import ./paint/scene { signed }
 import ./rules/garden { Gardener }
 import ./rules/plots { Plot, plot_name }
+import ./rules/soil { drunk_from }
 import ./session { name_of }
+import ./shower
 
 pub view Caption() {
   <p class="caption" aria-live="polite">
-    if hand.cursor is some(plot) { {describe(plot)} } else { <Legend/> }
+    match (hand.cursor, shower.is_on) {
+      (some(plot), false) => "{describe(plot)}"
+      (some(plot), true) => "{describe_in_bloom(plot)}"
+      (none, false) => <Legend/>
+      (
+        none,
+        true,
+      ) => "Every drop that’s drunk becomes a flower. Point at a plot to see how it fared."
+    }
   </p>
 }
 
@@ -33,4 +43,13 @@ fn describe(plot: Plot) -> Text {
   change = forecast.change else return ground
   gains = Gardener.all.map(gardener => "{name_of(gardener)} {signed(change.of(gardener))}")
   "{ground} {hand.seed.title} here: {gains.join(", ")}."
+}
+
+fn describe_in_bloom(plot: Plot) -> Text {
+  bed = session.current.garden.beds[plot]
+  held = bed.soil.holds(forecast.rain).with_noun("drop", "drops")
+  ground = "{plot_name(plot)} has given {drunk_from(shower.sips_so_far, plot)} of its {held}."
+  plant = bed.plant else return ground
+  points = shower.sips_so_far.count(sip => sip.plant == plot) * plant.seed.worth
+  "{ground} {name_of(plant.owner)} buried this {plant.seed.title.lower_ascii()}, which has scored {points}."
 }

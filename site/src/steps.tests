@@ -83,3 +83,12 @@ pub fn caught_napping() -> List<Planting> {
     lily("A1"),
   ]
 }
+
+// Fifteen seeds, so that violet's next one bursts the cloud.
+pub fn all_but_one() -> List<Planting> {
+  [
+    ironwood("E4"), ironwood("D7"), poppy("C6"), poppy("E2"), lily("E7"), lily("F4"),
+    ironwood("B3"), poppy("C2"), poppy("F6"), ironwood("C4"), lily("D6"), lily("D4"),
+    poppy("A5"), ironwood("F2"), lily("E3"),
+  ]
+}

@@ -32,6 +32,11 @@ pub fn drop_spot(plot: Plot, slot: Int, drop_count: Int) -> Point {
   center_of(plot).moved(0.0, -3.0).around(0.25 - 0.074 * from_middle, 37.0)
 }
 
+// A plot's flowers spread around it, starting from a different side in each plot.
+pub fn flower_spot(plot: Plot, slot: Int) -> Point {
+  center_of(plot).around(F64(plot) * 0.37 + F64(slot) * 0.382, 19.0 + 3.5 * F64(slot))
+}
+
 pub fn plot_under(point: Point) -> Plot? {
   for plot in 0..plot_count {
     center = center_of(plot)

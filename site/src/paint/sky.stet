@@ -1,6 +1,7 @@
 // Paints the sky, the mesas and the one cloud.
 import browser
-import ./brush { Pen, between, blend, disc, oval, polygon, rgb, scatter }
+import math { pi }
+import ./brush { Pen, between, blend, disc, outline, oval, polygon, rgb, scatter }
 import ./layout { Point, horizon, width }
 
 pub const afternoon_sun = Point { x: 880.0, y: 62.0 }
@@ -19,7 +20,7 @@ const near_ridge = [
 ]
 
 // `gloom` goes from 0 under a clear sky to 1 in the storm.
-pub fn paint_sky(pen: Pen, sun: Point, gloom: F64) {
+pub fn paint_sky(pen: Pen, sun: Point, gloom: F64, rainbow: F64 = 0.0) {
   air = pen.create_linear_gradient(0, 0, 0, horizon)
   air.add_color_stop(0, blend(0x4f9fc4, 0x1f2740, gloom))
   air.add_color_stop(0.6, blend(0xb5d6d2, 0x46506e, gloom))
@@ -31,8 +32,17 @@ pub fn paint_sky(pen: Pen, sun: Point, gloom: F64) {
     disc(pen, sun, radius, rgb(0xfff6d6).css(alpha: alpha * (1.0 - gloom)))
   }
 
+  paint_rainbow(pen, rainbow)
   paint_ridge(pen, far_ridge, blend(0xd6a79c, 0x5d5872, gloom))
   paint_ridge(pen, near_ridge, blend(0xb9694c, 0x4a3a48, gloom))
+}
+
+fn paint_rainbow(pen: Pen, strength: F64) {
+  for band, color in [0xff5a5a, 0xffa63d, 0xfff06a, 0x6fe08a, 0x5aa9ff, 0xa474ff] {
+    pen.begin_path()
+    pen.arc(width / 2.0, 520, 500 - band * 8, -pi, 0)
+    outline(pen, 8.0, rgb(color).css(alpha: 0.5 * strength))
+  }
 }
 
 fn paint_ridge(pen: Pen, ridge: [(Int, Int)], color: Str) {
@@ -64,7 +74,7 @@ pub fn paint_cloud(pen: Pen, base: Point, swell: F64, gloom: F64) {
 }
 
 fn paint_puffs(pen: Pen, base: Point, reach: F64, rise: F64, color: Str) {
-  oval(pen, base.moved(0.0, -rise * 0.25), reach * 1.25, rise * 0.36, color)
+  oval(pen, base.moved(0.0, -rise * 0.25), reach * 1.05, rise * 0.36, color)
   for puff in -6..=6 {
     along = F64(puff) / 6.0
     radius = rise * (1.0 - 0.55 * along.abs()) * between(0.7, 1.1, scatter(puff, 3))

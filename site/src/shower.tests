@@ -1,0 +1,95 @@
+import test_tabs { BrowserTab, wait }
+import ./paint/layout { Point, center_of }
+import ./rules/helpers { ironwood, lily, named, poppy }
+import ./steps { all_but_one, click_plot, color_at, open_game, pick, point_at_plot, text_of }
+
+with test_tabs
+
+// In the sprinkle, marigold's ironwood drinks 1, 5 and 11 drops for 34 points, and the poppy on
+// sand drinks 1 and 4. Violet's lily in the shade drinks 3 for 15, and the poppy drinks 1, 7 and 6.
+// The other lilies have no shade.
+pub fn start_shower() -> BrowserTab {
+  tab = open_game([ironwood("E4"), lily("E3"), poppy("A3"), poppy("D8"), lily("A1"), lily("A6")])
+  tab.click("Call the shower")
+  tab.click("Let it rain")
+
+  // The poppy at D8 leaves these too dry to wake.
+  pick(tab, "Ironwood")
+  click_plot(tab, "C7")
+  click_plot(tab, "C8")
+  tab
+}
+
+fn is_stormy(tab: BrowserTab) -> Bool { color_at(tab, Point { x: 10.0, y: 10.0 }).b < 120 }
+
+fn is_green(tab: BrowserTab, name: Str) -> Bool {
+  color = color_at(tab, center_of(named(name)).moved(-46.0, 16.0))
+  color.g > color.r
+}
+
+test "the storm comes, and then the days pass by themselves" {
+  tab = start_shower()
+  wait(2s)
+  expect is_stormy(tab) and text_of(tab, ".scoreboard dd") == "0 | 0"
+  expect text_of(tab, ".news") == "A sprinkle leaves 88 drops in the soil."
+  wait(6s)
+  expect not is_stormy(tab) and text_of(tab, ".headline") == "Day 2"
+  tab.click("Pause")
+  wait(5s)
+  expect text_of(tab, ".headline") == "Day 2"
+  tab.click("Play the days")
+  wait(12s)
+  expect text_of(tab, ".headline") == "Marigold wins by 10"
+}
+
+test "each day has its own score and story" {
+  tab = start_shower()
+  for index, (points, story) in [
+    ("1 | 1", "The shallow poppies sprout, and drink 2 drops."),
+    ("5 | 8", "The poppies take 11 drops from their own plots and their neighbors’."),
+    ("5 | 14", "The poppies take 6 drops from their own plots and their neighbors’."),
+    ("7 | 14", "Deep down, 1 of 3 ironwoods found a drop and woke."),
+    ("17 | 19", "Deep roots spread to 5 drops, and lilies drink 1 drop in the shade."),
+    ("39 | 24", "Deep roots spread to 11 drops, and lilies drink 1 drop in the shade."),
+    ("39 | 29", "The plants drank 39 of the 88 drops that fell."),
+  ] {
+    tab.type("Day", "{index + 1}")
+    expect text_of(tab, ".scoreboard dd") == points
+    expect text_of(tab, ".news") == story
+  }
+
+  point_at_plot(tab, "E4")
+  expect text_of(tab, ".caption")
+    == "E4 has given 1 of its 3 drops. Marigold buried this ironwood, which has scored 34."
+}
+
+test "a plot turns green on the day that it's first drunk from" {
+  tab = start_shower()
+  tab.type("Day", "5")
+  expect ["D5", "C4", "D1"].map(name => is_green(tab, name)) == [true, false, false]
+  tab.type("Day", "6")
+  expect ["D5", "C4", "D1"].map(name => is_green(tab, name)) == [true, true, false]
+}
+
+test "no click, replay or reload brings a second shower" {
+  tab = start_shower()
+  wait(2s)
+  click_plot(tab, "D1")
+  tab.reload()
+  wait(2s)
+  expect not is_stormy(tab) and text_of(tab, ".headline") == "Marigold wins by 10"
+  tab.click("Play the days")
+  wait(1s)
+  expect not is_stormy(tab) and text_of(tab, ".headline") == "Day 1"
+}
+
+test "the sixteenth seed bursts the cloud, in still pictures if motion isn't wanted" {
+  tab = open_game(all_but_one())
+  tab.set_reduced_motion(true)
+  click_plot(tab, "A1")
+  wait(1s)
+  expect text_of(tab, ".news") == "A downpour leaves 232 drops in the soil."
+  expect not is_stormy(tab)
+  wait(14s)
+  expect tab.is_visible("Day 7 of 7")
+}
