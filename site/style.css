@@ -83,7 +83,7 @@ aside p { font-size: 0.875rem; line-height: 1.4; color: var(--muted-foreground) 
   .balance g { transition: rotate 0.7s cubic-bezier(0.3, 1.6, 0.5, 1) }
 }
 
-.call { width: 100%; min-height: 2.75rem; font-size: 1rem }
+.big { width: 100%; min-height: 2.75rem; font-size: 1rem }
 
 /* The forecast */
 
@@ -106,6 +106,12 @@ aside h3 small { font: 0.8rem var(--font-sans); color: var(--muted-foreground) }
 
 .playback { display: flex; align-items: center; gap: 0.75rem; white-space: nowrap; font-variant-numeric: tabular-nums }
 .playback input { flex: 1; min-width: 0 }
+
+/* Dialogs */
+
+.rivals { display: grid; gap: 0.45rem }
+.rivals .tile { padding: 0.6rem 0.8rem; font-size: 1rem; text-align: start }
+.rivals small { font-size: 0.85rem }
 
 @media (max-width: 56rem) {
   main { grid-template-columns: minmax(0, 1fr); padding: 0.5rem }

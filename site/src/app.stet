@@ -4,18 +4,27 @@ import ./board { Board }
 import ./caption { Caption }
 import ./days { Days }
 import ./forecast { Forecast, ForecastSwitch }
+import ./harvest { Harvest }
+import ./new_game { NewGame }
 import ./pouch { Pouch }
 import ./scales { Scales }
 import ./shower
 import ./status { Status }
 
 view Page() {
+  var is_setting_up = false
+
   <main class="dark">
-    <header><h1>"Call the One Shower"</h1><ForecastSwitch/></header>
+    <header>
+      <h1>"Call the One Shower"</h1>
+      <ForecastSwitch/>
+      <button on.click={@is_setting_up = true}>"New game"</button>
+    </header>
     <section class="desert"><Board/><Caption/></section>
     <aside>
       if shower.is_on {
         <Days/>
+        <Harvest/>
       } else {
         <Status/>
         <Pouch/>
@@ -23,6 +32,7 @@ view Page() {
         <Scales/>
       }
     </aside>
+    if @is_setting_up { <NewGame on.close={@is_setting_up = false}/> }
     <dialog.ConfirmDialog/>
     <toasts.ToastList/>
   </main>

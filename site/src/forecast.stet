@@ -34,6 +34,12 @@ pub live change: Score? = if @is_on and hand.trial is not none {
   none
 }
 
+task forget_pick_in_new_game {
+  restart on session.setup
+
+  @picked = none
+}
+
 fn can_fall(kind: Rain) -> Bool {
   kind == @soonest or (kind.drops > @soonest.drops and session.current.caller is none)
 }

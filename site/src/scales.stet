@@ -112,7 +112,7 @@ view Balance(degrees: F64) {
 view CallButton() {
   live seeds_to_wait = opening_seeds - session.current.buried
 
-  <button class="primary call" disabled={not @can_call} on.click={offer_call()}>
+  <button class="primary big" disabled={not @can_call} on.click={offer_call()}>
     <Icon name={icons.cloud_rain}/>
     if session.current.caller is not none {
       "The shower is called"

@@ -4,7 +4,7 @@ import worker
 import ./rules/game { Move }
 import ./rules/garden { Gardener }
 import ./rules/journal { Journal, Setup }
-import ./rules/opponent { decide }
+import ./rules/opponent { Opponent, decide }
 import ./rules/replies { Verdict }
 
 const first_visit = Setup { desert_number: 1, opponent: :jackrabbit, first: :marigold }
@@ -31,6 +31,12 @@ pub fn name_of(gardener: Gardener) -> Text {
     (:marigold, some(_)) => "You"
     (:violet, some(rival)) => rival.title
   }
+}
+
+pub fn start(rival: Opponent?, first: Gardener) {
+  @saved.set(Journal {
+    setup: Setup { desert_number: Random.below(1_000_000), opponent: rival, first },
+  })
 }
 
 // The move is dropped if another tab has changed the game since this one last heard.

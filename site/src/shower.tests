@@ -1,24 +1,11 @@
 import test_tabs { BrowserTab, wait }
 import ./paint/layout { Point, center_of }
-import ./rules/helpers { ironwood, lily, named, poppy }
-import ./steps { all_but_one, click_plot, color_at, open_game, pick, point_at_plot, text_of }
+import ./rules/helpers { named }
+import ./steps {
+  all_but_one, click_plot, color_at, open_game, point_at_plot, start_shower, text_of,
+}
 
 with test_tabs
-
-// In the sprinkle, marigold's ironwood drinks 1, 5 and 11 drops for 34 points, and the poppy on
-// sand drinks 1 and 4. Violet's lily in the shade drinks 3 for 15, and the poppy drinks 1, 7 and 6.
-// The other lilies have no shade.
-pub fn start_shower() -> BrowserTab {
-  tab = open_game([ironwood("E4"), lily("E3"), poppy("A3"), poppy("D8"), lily("A1"), lily("A6")])
-  tab.click("Call the shower")
-  tab.click("Let it rain")
-
-  // The poppy at D8 leaves these too dry to wake.
-  pick(tab, "Ironwood")
-  click_plot(tab, "C7")
-  click_plot(tab, "C8")
-  tab
-}
 
 fn is_stormy(tab: BrowserTab) -> Bool { color_at(tab, Point { x: 10.0, y: 10.0 }).b < 120 }
 

@@ -92,3 +92,18 @@ pub fn all_but_one() -> List<Planting> {
     poppy("A5"), ironwood("F2"), lily("E3"),
   ]
 }
+
+// In the sprinkle, marigold's ironwood drinks 1, 5 and 11 drops for 34 points, and the poppy on
+// sand drinks 1 and 4. Violet's lily in the shade drinks 3 for 15, and the poppy drinks 1, 7 and 6.
+// The other lilies have no shade.
+pub fn start_shower() -> BrowserTab {
+  tab = open_game([ironwood("E4"), lily("E3"), poppy("A3"), poppy("D8"), lily("A1"), lily("A6")])
+  tab.click("Call the shower")
+  tab.click("Let it rain")
+
+  // The poppy at D8 leaves these too dry to wake.
+  pick(tab, "Ironwood")
+  click_plot(tab, "C7")
+  click_plot(tab, "C8")
+  tab
+}

@@ -1,0 +1,49 @@
+// Where the points came from, and what to do once the game is settled.
+import fields
+import extra/data_table
+import ./rules/bloom { drinker, score }
+import ./rules/garden { Seed }
+import ./session { name_of }
+import ./shower
+import ./status { in_words }
+
+pub data Crop { plant: Text, marigold: Int, violet: Int }
+pub Crop is fields.Fields
+
+fn crop_of(seed: Seed) -> Crop {
+  ground = session.current.garden
+  points = score(ground, shower.sips_so_far.filter(sip => drinker(ground, sip).seed == seed))
+  Crop { plant: seed.title, marigold: points.marigold, violet: points.violet }
+}
+
+pub view Harvest() {
+  live crops = Seed.all.map(seed => crop_of(seed))
+  live columns = [
+    data_table.column("plant", "Points from", sortable: false),
+    data_table.column("marigold", name_of(:marigold), sortable: false, numeric: true),
+    data_table.column("violet", name_of(:violet), sortable: false, numeric: true),
+  ]
+  live table = data_table.table(@crops, crop => crop.plant, @columns)
+
+  <data_table.Table table={@table} label="Points by plant" cards={false}/>
+  if shower.is_settled {
+    <Hindsight/>
+    <button
+      class="primary big"
+      on.click={session.start(session.setup.opponent, session.setup.first.rival())}
+    >
+      "Play again in a new desert"
+    </button>
+  }
+}
+
+// If the opponent got away with a gamble, this shows the reply that would have beaten it.
+view Hindsight() {
+  best = session.opponent_verdict?.strongest else return
+
+  if best.lead < 0 and score(session.current.garden, shower.sips).lead_of(:marigold) <= 0 {
+    <p class="hindsight">
+      "You could have won by {-best.lead}, with {in_words(best.first)} and {in_words(best.second)}."
+    </p>
+  }
+}

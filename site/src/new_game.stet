@@ -1,0 +1,57 @@
+// The dialog that sets up a game.
+import widgets/dialog
+import ./rules/opponent { Opponent }
+import ./session
+
+table manner_of(rival: Opponent) -> Str {
+  :jackrabbit => "Easy. Plants in a hurry, and loves to gamble on an early call."
+  :coyote     => "Medium. Watches both you and the cloud, and gambles only when it’s losing."
+  :tortoise   => "Hard. Plans all the way to the downpour, and calls only when it can’t lose."
+}
+
+pub view NewGame(on.close) {
+  var rival = session.setup.opponent
+  var goes_first = session.setup.first == :marigold
+
+  fn begin() {
+    session.start(@rival, if @goes_first { :marigold } else { :violet })
+    on.close()
+  }
+
+  <dialog.Dialog aria-label="New game" on.close={on.close()}>
+    <form on.submit={begin()}>
+      <h2>"Choose your rival"</h2>
+      <div class="rivals">
+        for choice in Opponent.all {
+          <Rival
+            title={choice.title}
+            manner={manner_of(choice)}
+            aria-pressed={@rival == choice}
+            on.click={@rival = choice}
+          />
+        }
+        <Rival
+          title="A friend"
+          manner="Two gardeners take turns at this screen."
+          aria-pressed={@rival is none}
+          on.click={@rival = none}
+        />
+      </div>
+      <label>
+        <input type="checkbox" checked={edit @goes_first}/>
+        if @rival is none { "Marigold plants first" } else { "I plant first" }
+      </label>
+      if not session.moves.is_empty() and not session.current.has_rained() {
+        <p class="muted">"This ends the game that you’re playing."</p>
+      }
+      <footer>
+        <button type="button" on.click={on.close()}>"Cancel"</button>
+        <button class="primary">"Start"</button>
+      </footer>
+    </form>
+  </dialog.Dialog>
+}
+
+view Rival(title: Str, manner: Str, ...button) {
+  <button type="button" class="plain tile" ...><b>{title}</b><small>{manner}</small></button>
+}

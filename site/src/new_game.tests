@@ -1,0 +1,46 @@
+import test_tabs { wait }
+import ./rules/plots { plot_count, plot_name }
+import ./steps { click_plot, open_game, pick, poppy_rush, start_shower, text_of }
+
+with test_tabs
+
+test "canceling keeps the game, and starting lets the opponent go first" {
+  tab = open_game(poppy_rush())
+  tab.click("New game")
+  pick(tab, "Tortoise")
+  tab.click("Cancel")
+  expect text_of(tab, ".news") == "Violet buried an ironwood at F5."
+  tab.click("New game")
+  pick(tab, "Coyote")
+  tab.click("I plant first")
+  tab.click("Start")
+  expect text_of(tab, ".headline") == "Coyote is thinking…"
+  wait(1s)
+  expect tab.is_visible("bursts in 15 seeds")
+}
+
+test "a move that the opponent was thinking of doesn't land in the next game" {
+  tab = open_game(poppy_rush()[..1], opponent: :coyote)
+  tab.click("New game")
+  tab.click("Start")
+  wait(2s)
+  expect tab.is_visible("bursts in 16 seeds")
+}
+
+test "a game that's begun during a bloom can be played through to a shower of its own" {
+  set_time_limit(120s)
+  tab = start_shower()
+  tab.type("Day", "3")
+  tab.click("New game")
+  pick(tab, "Tortoise")
+  tab.click("Start")
+  for plot in 0..plot_count {
+    if text_of(tab, ".headline") == "The one shower" { break }
+    click_plot(tab, plot_name(plot * 7 % plot_count))
+    wait(1s)
+  }
+
+  expect text_of(tab, ".headline") == "The one shower"
+  tab.type("Day", "7")
+  expect text_of(tab, ".headline").starts_with("Tortoise wins by")
+}
