@@ -29,6 +29,13 @@ h1 { margin: 0 auto 0 0; font-size: 1.7rem; font-style: italic; font-weight: 500
 
 #board { display: block; width: 100%; height: auto; border-radius: 14px }
 
+#board { touch-action: manipulation; -webkit-tap-highlight-color: transparent }
+#board.can-bury { cursor: pointer }
+
+@media (hover: hover) {
+  .touch-only { display: none }
+}
+
 aside { display: grid; gap: clamp(0.6rem, 12dvh - 4.6rem, 1.75rem) }
 h2, h3 { font-family: var(--font-heading); letter-spacing: 0 }
 aside p, aside h2, aside h3 { margin: 0 }

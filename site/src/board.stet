@@ -28,9 +28,32 @@ fn plot_at_pointer(event: PointerEvent) -> Plot? {
   plot_under(Point { x: event.x * scale, y: event.y * scale })
 }
 
+// A click buries only where the press began, so sliding off a plot calls it off.
+var pressed: Plot? = none
+
+// A finger can't hover, so its first tap on a plot only shows what the seed would do there.
 fn press(event: PointerEvent) {
+  plot = plot_at_pointer(event)
+  @pressed = if event.touch and hand.cursor != plot { none } else { plot }
+}
+
+fn click(event: PointerEvent) {
   hand.hold_over(plot_at_pointer(event))
-  hand.bury()
+  if hand.cursor == @pressed { hand.bury() }
+}
+
+fn press_key(event: KeyEvent) {
+  match event.key {
+    "ArrowLeft" => hand.move_cursor(:left)
+    "ArrowRight" => hand.move_cursor(:right)
+    "ArrowUp" => hand.move_cursor(:up)
+    "ArrowDown" => hand.move_cursor(:down)
+    "Enter" | " " => hand.bury()
+    "Escape" => hand.hold_over(none)
+    else => return
+  }
+
+  event.prevent_default()
 }
 
 pub view Board() {
@@ -51,10 +74,14 @@ pub view Board() {
     id="board"
     width={layout.width * pixels_per_unit}
     height={layout.height * pixels_per_unit}
-    role="img"
-    aria-label="The desert"
-    on.pointermove={hand.hold_over(plot_at_pointer(event))}
-    on.pointerleave={hand.hold_over(none)}
-    on.click={press(event)}
+    class.can-bury={hand.trial is not none}
+    role="application"
+    tabindex="0"
+    aria-label="The desert. The arrow keys choose a plot, and Enter buries a seed."
+    on.pointermove={if not event.touch { hand.hold_over(plot_at_pointer(event)) }}
+    on.pointerleave={if not event.touch { hand.hold_over(none) }}
+    on.pointerdown={press(event)}
+    on.click={click(event)}
+    on.keydown={press_key(event)}
   ></canvas>
 }

@@ -1,6 +1,7 @@
-import test_tabs { css, open_tab }
-import ./rules/helpers { lily, poppy }
-import ./steps { click_plot, marker_on, open_game, pick, text_of }
+import test_tabs { BrowserTab, css }
+import ./paint/layout { center_of }
+import ./rules/helpers { lily, named, poppy }
+import ./steps { click_plot, marker_on, on_screen, open_game, pick, point_at_plot, text_of }
 
 with test_tabs
 
@@ -42,4 +43,35 @@ test "a saved game that breaks the rules is set aside" {
   expect marker_on(tab, "A1") == :other
   click_plot(tab, "A1")
   expect marker_on(tab, "A1") == :marigold
+}
+
+test "a press that slides off its plot buries nothing" {
+  tab = open_game([])
+  point_at_plot(tab, "D5")
+  tab.pointer_down()
+  point_at_plot(tab, "D6")
+  tab.pointer_up()
+  expect text_of(tab, ".headline") == "Marigold’s turn"
+}
+
+fn tap_plot(tab: BrowserTab, name: Str) {
+  at = on_screen(tab, center_of(named(name)))
+  tab.finger_down(css("#board"), at.x, at.y)
+  tab.finger_up()
+}
+
+test "on a phone, the first tap on a plot tries the seed and the second buries it" {
+  tab = open_game([], is_phone: true)
+  expect not tab.overflows_horizontally(css("html"))
+  tap_plot(tab, "D5")
+  tap_plot(tab, "A1")
+  expect tab.has_text(css(".caption"), "Marigold +3, Violet +0. Tap it again to bury.")
+  tap_plot(tab, "A1")
+  expect text_of(tab, ".news") == "Marigold buried a poppy at A1."
+}
+
+test "a seed can be buried with the keys" {
+  tab = open_game([])
+  for key in ["enter", "right", "right", "up", "enter"] { tab.press_in(css("#board"), key) }
+  expect text_of(tab, ".news") == "Marigold buried a poppy at C5."
 }

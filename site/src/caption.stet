@@ -19,6 +19,7 @@ pub view Caption() {
         true,
       ) => "Every drop that’s drunk becomes a flower. Point at a plot to see how it fared."
     }
+    if hand.trial is not none { <b class="touch-only">" Tap it again to bury."</b> }
   </p>
 }
 

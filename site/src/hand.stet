@@ -1,7 +1,7 @@
 // The seed that the player is holding, and the plot that it's held over.
 import widgets/toasts
 import ./rules/garden { Planting, Seed }
-import ./rules/plots { Plot }
+import ./rules/plots { Direction, Plot, plot_count, step }
 import ./session
 
 var picked = Seed.poppy
@@ -29,6 +29,11 @@ pub fn pick(kind: Seed) {
 }
 
 pub fn hold_over(plot: Plot?) { @cursor = plot }
+
+// The first press of an arrow key starts from the middle of the board.
+pub fn move_cursor(direction: Direction) {
+  @cursor = @cursor.map(plot => step(plot, direction)) else (plot_count / 2)
+}
 
 pub fn bury() {
   if not session.can_play { return }

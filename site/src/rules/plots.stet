@@ -35,6 +35,23 @@ fn distance(from: Place, to: Place) -> Int {
 
 pub fn plot_at(place: Place) -> Plot? { Plot.of(try places.find(place)) }
 
+pub type Direction = left | right | up | down
+
+// The next plot that way, or the same one at the edge. Up and down zigzag, to keep to a line.
+pub fn step(plot: Plot, direction: Direction) -> Plot {
+  Place { row, column } = places[plot]
+  if direction is :left | :right {
+    return plot_at(Place { row, column: column + if direction == :left { -2 } else { 2 } })
+      else plot
+  }
+
+  next_row = row + if direction == :up { -1 } else { 1 }
+  lean = if row % 2 == 0 { 1 } else { -1 }
+  plot_at(Place { row: next_row, column: column + lean })
+    else plot_at(Place { row: next_row, column: column - lean })
+    else plot
+}
+
 // A plot is named by its row's letter and its number in that row, as in "D5".
 pub fn plot_name(plot: Plot) -> Text {
   Place { row, column } = places[plot]

@@ -11,3 +11,7 @@ test "a plot is its neighbor's neighbor" (one: Plot, other: Plot) {
 }
 
 expect two_steps_from[0].map(plot_name) == ["A3", "B3", "C1", "C2", "C3"]
+
+expect Direction.all.map(direction => plot_name(step(25, direction))) == ["D4", "D6", "C4", "E4"]
+expect Direction.all.map(direction => plot_name(step(21, direction))) == ["D1", "D2", "C1", "E1"]
+expect step(step(25, :up), :down) == 25 and step(0, :up) == 0
