@@ -116,10 +116,24 @@ aside h3 small { font: 0.8rem var(--font-sans); color: var(--muted-foreground) }
 
 /* Dialogs */
 
+dialog h2 { font-size: 1.5rem }
+dialog h3 { margin-top: 1rem; font-size: 1.15rem }
+
 .rivals { display: grid; gap: 0.45rem }
 .rivals .tile { padding: 0.6rem 0.8rem; font-size: 1rem; text-align: start }
 .rivals small { font-size: 0.85rem }
 
+.guide { width: min(46rem, 100vw - 1.5rem); max-width: none }
+.guide h2 { outline: none }
+.guide b { color: var(--foreground) }
+.kinds { display: grid; grid-template-columns: repeat(auto-fit, minmax(11rem, 1fr)); gap: 1rem }
+.kinds .slice { border-radius: var(--radius) }
+.kinds p { margin: 0 }
+
 @media (max-width: 56rem) {
   main { grid-template-columns: minmax(0, 1fr); padding: 0.5rem }
+  main > header > label { margin-inline-end: auto }
+  h1 { flex-basis: 100% }
+  .caption { min-height: 3lh }
+  aside { gap: 0.75rem }
 }

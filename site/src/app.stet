@@ -4,7 +4,9 @@ import ./board { Board }
 import ./caption { Caption }
 import ./days { Days }
 import ./forecast { Forecast, ForecastSwitch }
+import ./guide { Guide }
 import ./harvest { Harvest }
+import ./keys
 import ./new_game { NewGame }
 import ./pouch { Pouch }
 import ./scales { Scales }
@@ -12,12 +14,14 @@ import ./shower
 import ./status { Status }
 
 view Page() {
+  var shows_guide = false
   var is_setting_up = false
 
-  <main class="dark">
+  <main class="dark" on.keydown={keys.press(event)}>
     <header>
       <h1>"Call the One Shower"</h1>
       <ForecastSwitch/>
+      <button on.click={@shows_guide = true}>"How to play"</button>
       <button on.click={@is_setting_up = true}>"New game"</button>
     </header>
     <section class="desert"><Board/><Caption/></section>
@@ -32,6 +36,7 @@ view Page() {
         <Scales/>
       }
     </aside>
+    if @shows_guide { <Guide on.close={@shows_guide = false}/> }
     if @is_setting_up { <NewGame on.close={@is_setting_up = false}/> }
     <dialog.ConfirmDialog/>
     <toasts.ToastList/>

@@ -1,0 +1,48 @@
+// The rules, as a player reads them.
+import widgets/dialog
+import widgets/shortcuts
+import ./keys
+import ./pouch { Slice, habit_of }
+import ./rules/game { bursting_seeds, opening_seeds }
+import ./rules/garden { Plant, Rain, Seed }
+
+pub view Guide(on.close) {
+  <dialog.Dialog class="guide" aria-label="How to play" on.close={on.close()}>
+    <h2 tabindex="-1" autofocus>"How to play"</h2>
+    <p>
+      "Take turns burying one seed in a bare plot. It rains just once. For a week afterward, every "
+      "drop that a plant drinks opens a flower, and the gardener whose flowers score more wins."
+    </p>
+    <div class="kinds">
+      for seed in Seed.all {
+        <div>
+          <Slice plant={Plant { seed, owner: :marigold }}/>
+          <p><b>"{seed.title}, {seed.worth} a drop. "</b>{habit_of(seed)}</p>
+        </div>
+      }
+    </div>
+    <h3>"Water"</h3>
+    <p>
+      "The cloud swells as you plant. At first it holds a sprinkle, of {Rain.sprinkle.drops} drop a plot. "
+      "At {Rain.soaking.from_seeds} seeds that’s a soaking of {Rain.soaking.drops}, "
+      "and at {Rain.downpour.from_seeds} a downpour of {Rain.downpour.drops}. "
+      "Brown loam gathers one drop more than pale sand, and the gray wash two. "
+      "Poppies thrive in a light rain, and the deeper seeds in a heavy one."
+    </p>
+    <p>
+      "A plant takes one drop a day from each plot that it reaches. Drops are never split, so if a "
+      "plot hasn’t one for every plant that reaches it that day, none of them drinks there."
+    </p>
+    <h3>"Calling the shower"</h3>
+    <p>
+      "Once {opening_seeds} seeds are buried, you may give up your move to call the rain. Your rival "
+      "buries two last seeds, and then it falls. If nobody calls, it falls at {bursting_seeds} seeds."
+    </p>
+    <details>
+      <summary>"Keys"</summary>
+      <p>"On the board, the arrow keys choose a plot and Enter buries a seed."</p>
+      <shortcuts.Sheet commands={keys.commands}/>
+    </details>
+    <footer><button class="primary" on.click={on.close()}>"Back to the desert"</button></footer>
+  </dialog.Dialog>
+}
