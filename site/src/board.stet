@@ -16,6 +16,7 @@ const pixels_per_unit = 1.8
 live picture = Scene {
   garden: forecast.preview,
   buried: session.current.buried,
+  is_rain_near: session.current.seeds_to_go() <= 2,
   rain: forecast.rain,
   forecast: forecast.sips,
   just_planted: if session.moves.last() is some(:plant(planting)) { planting.plot } else { none },

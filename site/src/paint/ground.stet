@@ -1,7 +1,7 @@
 // Paints the desert floor and its plots.
 import browser
 import ../rules/garden { Soil }
-import ../rules/plots { Plot }
+import ../rules/plots { Plot, plot_name }
 import ./brush {
   Color, Pen, between, blend, curve, outline, oval, polygon, rgb, scatter, trace_path,
 }
@@ -23,7 +23,9 @@ pub fn paint_floor(pen: Pen, wetness: F64) {
     size = 1.0 + 4.0 * nearness * scatter(pebble, 4)
     oval(pen, at, size * 1.7, size * 0.7, "rgb(110 58 30 / 0.22)")
   }
+}
 
+pub fn paint_landmarks(pen: Pen) {
   for (x, y, size) in saguaros { paint_saguaro(pen, Point { x, y }, size) }
   paint_boulder(pen, Point { x: 62.0, y: 752.0 }, 34.0)
   paint_boulder(pen, Point { x: 108.0, y: 772.0 }, 18.0)
@@ -88,6 +90,10 @@ pub fn paint_plot(pen: Pen, plot: Plot, soil: Soil, wetness: F64, growth: F64) {
     }
   }
 
+  pen.font = "600 11px system-ui, sans-serif"
+  pen.text_align = :center
+  pen.fill_style = top.toward(rgb(0x40200f), 0.42).css()
+  pen.fill_text(plot_name(plot), center.x, center.y - 32.0)
   if soil == :rock {
     paint_boulder(pen, center.moved(-8.0, 8.0), between(27.0, 34.0, scatter(plot, 6)))
     paint_boulder(pen, center.moved(22.0, 20.0), 15.0)

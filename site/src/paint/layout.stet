@@ -34,7 +34,7 @@ pub fn drop_spot(plot: Plot, slot: Int, drop_count: Int) -> Point {
 
 // A plot's flowers spread around it, starting from a different side in each plot.
 pub fn flower_spot(plot: Plot, slot: Int) -> Point {
-  center_of(plot).around(F64(plot) * 0.37 + F64(slot) * 0.382, 19.0 + 3.5 * F64(slot))
+  center_of(plot).around(F64(plot) * 0.37 + F64(slot) * 0.382, min(13.0 + 9.0 * F64(slot), 33.0))
 }
 
 pub fn plot_under(point: Point) -> Plot? {

@@ -60,18 +60,19 @@ table cluster_of(seed: Seed) -> (Int, F64) {
   :ironwood => (5, 13.0)
 }
 
-pub fn paint_flower(pen: Pen, plant: Plant, sip: Sip, slot: Int, time: F64) {
+// `crowd` is how many flowers the plot will have. With few, each grows larger.
+pub fn paint_flower(pen: Pen, plant: Plant, sip: Sip, slot: Int, crowd: Int, time: F64) {
   open = opening(sip, time)
   if open == 0.0 { return }
 
   // A flower swells a little past its size, and settles back.
-  swell = open + 0.45 * (open * pi).sin()
+  swell = (open + 0.45 * (open * pi).sin()) * (0.85 + 0.5 / F64(crowd))
   (at, key) = (flower_spot(sip.from, slot), sip.from * 6 + slot)
   paint_petals(
     pen,
     at,
     7,
-    27.0 * open,
+    27.0 * swell,
     0.13,
     scatter(key, 0),
     blend(0x3f8a4a, 0x8cb85c, scatter(key, 1)),
@@ -79,7 +80,7 @@ pub fn paint_flower(pen: Pen, plant: Plant, sip: Sip, slot: Int, time: F64) {
   (count, size) = cluster_of(plant.seed)
   for blossom in 0..count {
     variety = scatter(key, blossom + 2)
-    spread = if count == 1 { 0.0 } else { F64(count) * between(2.6, 4.4, variety) * open }
+    spread = if count == 1 { 0.0 } else { F64(count) * between(2.6, 4.4, variety) * swell }
     head = at.around(scatter(key, 0) + F64(blossom) / F64(count), spread).moved(0.0, -4.0 * open)
     paint_blossom(pen, plant, head, size * swell * between(1.12, 0.85, variety), variety)
   }

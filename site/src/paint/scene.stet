@@ -7,15 +7,16 @@ import ../rules/plots { Plot, plot_count }
 import ../rules/soil { Sip }
 import ./blossoms { color_of }
 import ./brush { Pen, outline, polygon }
-import ./ground { paint_drop, paint_floor, paint_plot, plot_corners, water }
+import ./ground { paint_drop, paint_floor, paint_landmarks, paint_plot, plot_corners, water }
 import ./layout { center_of, drop_spot }
 import ./seeds { paint_marker }
-import ./sky { afternoon_sun, cloud_base, paint_cloud, paint_sky }
+import ./sky { afternoon_sun, cloud_base, gathering_gloom, paint_cloud, paint_sky }
 
 pub data Scene {
   // This includes the seed that's held over the cursor, though `buried` doesn't count that one.
   garden: Garden,
   buried: Int,
+  is_rain_near: Bool,
   rain: Rain,
   forecast: List<Sip>,
   just_planted: Plot?,
@@ -24,9 +25,11 @@ pub data Scene {
 }
 
 pub fn paint_scene(pen: Pen, scene: Scene) {
-  paint_sky(pen, afternoon_sun, 0.0)
-  paint_cloud(pen, cloud_base, F64(scene.buried) / F64(bursting_seeds), 0.0)
-  paint_floor(pen, 0.0)
+  gloom = if scene.is_rain_near { gathering_gloom } else { 0.0 }
+  paint_sky(pen, afternoon_sun, gloom)
+  paint_cloud(pen, cloud_base, F64(scene.buried) / F64(bursting_seeds), gloom)
+  paint_floor(pen, gloom)
+  paint_landmarks(pen)
   for plot in 0..plot_count {
     paint_plot(pen, plot, scene.garden.beds[plot].soil, 0.0, 0.0)
   }

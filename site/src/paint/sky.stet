@@ -7,6 +7,9 @@ import ./layout { Point, horizon, width }
 pub const afternoon_sun = Point { x: 880.0, y: 62.0 }
 pub const cloud_base = Point { x: 500.0, y: 124.0 }
 
+// The sky is already this dark for the last two seeds.
+pub const gathering_gloom = 0.35
+
 // Each ridge is a list of distances from the left and heights above the horizon.
 const far_ridge = [
   (0, 44), (60, 58), (130, 40), (230, 30), (300, 46), (380, 26), (470, 34), (560, 18), (650, 40),

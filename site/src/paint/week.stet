@@ -8,20 +8,21 @@ import ../rules/garden { Garden, Rain, rain_for }
 import ../rules/plots { Plot, plot_count }
 import ../rules/soil { Sip }
 import ./brush { Pen, between, outline, ramp, rgb, scatter }
-import ./ground { paint_drop, paint_floor, paint_plot, water }
+import ./ground { paint_drop, paint_floor, paint_landmarks, paint_plot, water }
 import ./layout { Point, drop_spot, height, horizon, width }
 import ./meadow { opening }
-import ./sky { afternoon_sun, cloud_base, paint_cloud, paint_sky }
+import ./sky { afternoon_sun, cloud_base, gathering_gloom, paint_cloud, paint_sky }
 
 // The storm takes the time before day 1, which starts at 0.
 pub const storm_starts = -2.5
 
 pub fn paint_week(pen: Pen, garden: Garden, sips: [Sip], time: F64) {
-  gloom = ramp(time, storm_starts, -1.9) - ramp(time, -0.6, 0.0)
+  gloom = between(gathering_gloom, 1.0, ramp(time, storm_starts, -1.9)) - ramp(time, -0.6, 0.0)
   wetness = ramp(time, -1.9, -0.6) * (1.0 - 0.55 * ramp(time, 0.0, F64(day_count)))
   paint_weather(pen, garden.seed_count(), gloom, time)
-  paint_floor(pen, wetness)
+  paint_floor(pen, max(wetness, gathering_gloom))
   meadow.paint_grass(pen, time)
+  paint_landmarks(pen)
   for plot in 0..plot_count {
     open = sips.filter(sip => sip.from == plot).sum(sip => opening(sip, time))
     paint_plot(pen, plot, garden.beds[plot].soil, wetness, min(open, 1.0) * 0.72 + open * 0.045)
@@ -67,7 +68,7 @@ fn paint_drinking(pen: Pen, garden: Garden, plot: Plot, sips: [Sip], time: F64) 
     var size = 5.0 * ramp(time, falls_at, falls_at + 0.2) * (1.0 - ramp(time, 6.3, 7.0))
     if drunk_here.get(slot) is some(sip) {
       size *= 1.0 - opening(sip, time)
-      meadow.paint_flower(pen, drinker(garden, sip), sip, slot, time)
+      meadow.paint_flower(pen, drinker(garden, sip), sip, slot, drunk_here.size, time)
     }
 
     if size > 0.0 { paint_drop(pen, drop_spot(plot, slot, count), size, water) }
