@@ -27,9 +27,16 @@ main > header {
 
 h1 { margin: 0 auto 0 0; font-size: 1.7rem; font-style: italic; font-weight: 500; color: #f6dcaa }
 
-#board { display: block; width: 100%; height: auto; border-radius: 14px }
+#board {
+  display: block;
+  width: 100%;
+  height: auto;
+  aspect-ratio: 1000 / 810;
+  border-radius: 14px;
+  touch-action: manipulation;
+  -webkit-tap-highlight-color: transparent;
+}
 
-#board { touch-action: manipulation; -webkit-tap-highlight-color: transparent }
 #board.can-bury { cursor: pointer }
 
 @media (hover: hover) {

@@ -10,8 +10,15 @@ import ./rules/plots { Plot }
 import ./session
 import ./shower
 
-// This keeps the picture sharp on a dense screen, without having to measure the canvas.
-const pixels_per_unit = 1.8
+// The canvas has just as many pixels as it covers, since more would only slow the bloom.
+var pixels_per_unit = 1.0
+
+fn follow_size(canvas: HTMLCanvasElement) {
+  ResizeObserver(_ => {
+    @pixels_per_unit =
+      canvas.get_bounding_client_rect().width * window.device_pixel_ratio / layout.width
+  }).observe(canvas)
+}
 
 live picture = Scene {
   garden: forecast.preview,
@@ -59,11 +66,11 @@ fn press_key(event: KeyEvent) {
 
 pub view Board() {
   task repaint {
-    restart on @picture, shower.is_on, shower.time
+    restart on @picture, @pixels_per_unit, shower.is_on, shower.time
 
     await next_draw()
     pen = document.element("canvas#board").get_context("2d") else return
-    start_picture(pen, pixels_per_unit)
+    start_picture(pen, @pixels_per_unit)
     if shower.is_on {
       paint_week(pen, session.current.garden, shower.sips, shower.time)
     } else {
@@ -73,12 +80,13 @@ pub view Board() {
 
   <canvas
     id="board"
-    width={layout.width * pixels_per_unit}
-    height={layout.height * pixels_per_unit}
+    width={(layout.width * @pixels_per_unit).round()}
+    height={(layout.height * @pixels_per_unit).round()}
     class.can-bury={hand.trial is not none}
     role="application"
     tabindex="0"
     aria-label="The desert. The arrow keys choose a plot, and Enter buries a seed."
+    on.mount={follow_size(element)}
     on.pointermove={if not event.touch { hand.hold_over(plot_at_pointer(event)) }}
     on.pointerleave={if not event.touch { hand.hold_over(none) }}
     on.pointerdown={press(event)}
