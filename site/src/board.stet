@@ -45,9 +45,10 @@ fn press(event: PointerEvent) {
   @pressed = if event.touch and hand.cursor != plot { none } else { plot }
 }
 
-fn click(event: PointerEvent) {
+fn release(event: PointerEvent) {
   hand.hold_over(plot_at_pointer(event))
-  if hand.cursor == @pressed { hand.bury() }
+  if event.button == 0 and hand.cursor == @pressed { hand.bury() }
+  @pressed = none
 }
 
 fn press_key(event: KeyEvent) {
@@ -90,7 +91,8 @@ pub view Board() {
     on.pointermove={if not event.touch { hand.hold_over(plot_at_pointer(event)) }}
     on.pointerleave={if not event.touch { hand.hold_over(none) }}
     on.pointerdown={press(event)}
-    on.click={click(event)}
+    on.pointerup={release(event)}
+    on.pointercancel={@pressed = none}
     on.keydown={press_key(event)}
   ></canvas>
 }

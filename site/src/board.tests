@@ -45,8 +45,9 @@ test "a saved game that breaks the rules is set aside" {
   expect marker_on(tab, "A1") == :marigold
 }
 
-test "a press that slides off its plot buries nothing" {
+test "a right click, or a press that slides off its plot, buries nothing" {
   tab = open_game([])
+  tab.right_click(css("#board"))
   point_at_plot(tab, "D5")
   tab.pointer_down()
   point_at_plot(tab, "D6")
@@ -74,4 +75,13 @@ test "a seed can be buried with the keys" {
   tab = open_game([])
   for key in ["enter", "right", "right", "up", "enter"] { tab.press_in(css("#board"), key) }
   expect text_of(tab, ".news") == "Marigold buried a poppy at C5."
+}
+
+test "a touch that turns into a scroll buries nothing" {
+  tab = open_game([], is_phone: true)
+  tap_plot(tab, "D5")
+  at = on_screen(tab, center_of(named("D5")))
+  tab.finger_down(css("#board"), at.x, at.y)
+  tab.cancel_touch()
+  expect text_of(tab, ".headline") == "Marigold’s turn"
 }
