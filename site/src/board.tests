@@ -30,6 +30,7 @@ test "a click on a rock or a seed says why not, and costs no turn" {
 test "when a kind runs out, the hand takes another" {
   tab = open_game([lily("A1"), lily("A2"), lily("A3"), lily("A4"), lily("A5")])
   pick(tab, "Ghost lily")
+  expect text_of(tab, ".habit").starts_with("Needs shade.")
   click_plot(tab, "A6")
   expect text_of(tab, ".pouch [aria-pressed=true] b") == "Poppy"
   expect text_of(tab, ".pouch :disabled b") == "Ghost lily"

@@ -1,7 +1,9 @@
-import test_tabs { BrowserTab }
-import ./paint/layout { drop_spot }
+import test_tabs { BrowserTab, TestColor }
+import ./paint/layout { center_of, drop_spot }
 import ./rules/helpers { ironwood, lily, named, poppy }
-import ./steps { Paint, click_plot, open_game, paint_at, pick, point_at_plot, poppy_rush, text_of }
+import ./steps {
+  Paint, click_plot, color_at, open_game, paint_at, pick, point_at_plot, poppy_rush, text_of,
+}
 
 with test_tabs
 
@@ -48,4 +50,18 @@ test "once the shower is called, the board shows only the rain that's coming" {
   click_plot(tab, "A4")
   expect text_of(tab, ".forecast [aria-pressed=true] b") == "Sprinkle"
   expect text_of(tab, ".forecast :disabled b") == "Soaking | Downpour"
+}
+
+// A row of pixels through one of the two numbers in the bubble over E5.
+fn bubble_number(tab: BrowserTab, across: F64) -> List<TestColor> {
+  start = center_of(named("E5")).moved(across - 15.0, -86.0)
+  List.filled_by(12, index => color_at(tab, start.moved(2.5 * F64(index), 0.0)))
+}
+
+test "the bubble over a plot has marigold's change on the left, and violet's on the right" {
+  tab = open_game([poppy("A1")])
+  point_at_plot(tab, "E5")
+  (left, right) = (bubble_number(tab, -24.0), bubble_number(tab, 24.0))
+  tab.press("3")
+  expect bubble_number(tab, -24.0) == left and bubble_number(tab, 24.0) != right
 }

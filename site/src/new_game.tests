@@ -30,6 +30,7 @@ test "a move that the opponent was thinking of doesn't land in the next game" {
 test "a game that's begun during a bloom can be played through to a shower of its own" {
   set_time_limit(120s)
   tab = start_shower()
+  tab.type("Day", "7")
   tab.type("Day", "3")
   tab.click("New game")
   pick(tab, "Tortoise")
@@ -41,6 +42,7 @@ test "a game that's begun during a bloom can be played through to a shower of it
   }
 
   expect text_of(tab, ".headline") == "The one shower"
+  expect not tab.is_visible("Play again in a new desert")
   tab.type("Day", "7")
   expect text_of(tab, ".headline").starts_with("Tortoise wins by")
 }

@@ -1,6 +1,6 @@
 import test_tabs { css, wait }
 import ./rules/helpers { ironwood, lily, poppy }
-import ./steps { click_plot, open_game, poppy_rush, text_of }
+import ./steps { all_but_one, click_plot, open_game, point_at_plot, poppy_rush, text_of }
 
 with test_tabs
 
@@ -14,7 +14,7 @@ test "the worst that the scales warn of really can happen" {
   tab.click("Call the shower")
   tab.click("Let it rain")
   click_plot(tab, "D2")
-  steps.point_at_plot(tab, "E6")
+  point_at_plot(tab, "E6")
   expect text_of(tab, ".points") == "29 : 38"
 }
 
@@ -31,4 +31,23 @@ test "the scales dip toward a sure call, and are weighed afresh for the next gar
   wait(1s)
   expect tab.has_text(css(".scales"), "You beat 0 of")
   expect tab.attribute(css(".beam"), "style") == "rotate: -8deg;"
+}
+
+test "the question before a call names the rain that the last two seeds will bring" {
+  tab = open_game(all_but_one()[..10])
+  tab.click("Call the shower")
+  expect tab.has_text(css("dialog"), "and then a soaking falls.")
+  tab.click("Not yet")
+}
+
+test "with one seed left, planting on promises just what the best seed then wins" {
+  tab = open_game(all_but_one())
+  wait(1s)
+  margin = tab.texts(css(".pan b"))[0].replace("Plant on: win by ", "")
+  tab.close()
+
+  played = open_game(all_but_one(), opponent: :tortoise)
+  wait(1s)
+  played.type("Day", "7")
+  expect text_of(played, ".headline") == "Tortoise wins by {margin}"
 }

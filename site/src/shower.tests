@@ -1,8 +1,9 @@
 import test_tabs { BrowserTab, wait }
-import ./paint/layout { Point, center_of }
-import ./rules/helpers { named }
+import ./paint/layout { Point, center_of, flower_spot }
+import ./rules/helpers { lily, named, poppy }
 import ./steps {
-  all_but_one, click_plot, color_at, open_game, point_at_plot, start_shower, text_of,
+  Paint, all_but_one, click_plot, color_at, open_game, paint_at, point_at_plot, start_shower,
+  text_of,
 }
 
 with test_tabs
@@ -79,4 +80,26 @@ test "the sixteenth seed bursts the cloud, in still pictures if motion isn't wan
   expect not is_stormy(tab)
   wait(14s)
   expect tab.is_visible("Day 7 of 7")
+}
+
+fn flower_has(tab: BrowserTab, name: Str, paint: Paint) -> Bool {
+  ring = List.filled_by(8, index => flower_spot(named(name), 0).around(F64(index) / 8.0, 18.0))
+  ring.any(point => paint_at(tab, point) == paint)
+}
+
+test "a flower has the color of the gardener whose plant drank the drop" {
+  tab = start_shower()
+  tab.type("Day", "3")
+  expect flower_has(tab, "A2", :marigold) and not flower_has(tab, "A2", :violet)
+  expect flower_has(tab, "D9", :violet) and not flower_has(tab, "D9", :marigold)
+}
+
+test "equal scores are a tie" {
+  // Marigold's poppy drinks 14 drops, and violet's two drink 10 and 4.
+  tab = open_game([poppy("D8"), lily("G1"), lily("G2"), lily("G3"), lily("G4"), lily("G5")])
+  tab.click("Call the shower")
+  tab.click("Let it rain")
+  for name in ["C5", "A5"] { click_plot(tab, name) }
+  tab.type("Day", "7")
+  expect text_of(tab, ".headline") == "A tie" and text_of(tab, ".scoreboard dd") == "14 | 14"
 }
