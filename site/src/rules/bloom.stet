@@ -20,7 +20,7 @@ pub fn bloom_after(rain: Rain, garden: Garden) -> List<Sip> {
   var water = garden.beds.map(bed => bed.soil.holds(rain))
   var sips = List<Sip>(), yesterday = List<Sip>(), trees = List<Plot>()
   for day in 1..=day_count {
-    invariant water.size == plot_count
+    // Every drop that fell is either still in the soil or has been drunk.
     invariant every plot: Plot {
       water[plot] >= 0
         and water[plot] + drunk_from(sips, plot) == garden.beds[plot].soil.holds(rain)

@@ -82,8 +82,6 @@ fn all_plantings() -> List<Planting> {
 
   var found = List<Planting>()
   for plot in 0..plot_count {
-    invariant every planting: Planting { planting.plot >= plot or found.has(planting) }
-
     for seed in Seed.all { found.push(Planting { seed, plot }) }
   }
 

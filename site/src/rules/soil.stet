@@ -16,11 +16,8 @@ pub fn serve(reaches: [Sip], edit water: List<Int>) -> List<Sip> {
 
   var waiting = count_by_plot(reaches), served = List<Sip>()
   for at, sip in reaches {
-    invariant water.size == plot_count and waiting.size == plot_count
+    // This sip is among those waiting, so a plot with enough for them all has a drop for it.
     invariant every plot: Plot { waiting[plot] >= drunk_from(reaches[at..], plot) }
-    invariant every plot: Plot {
-      water[plot] >= 0 and water[plot] + drunk_from(served, plot) == (old water)[plot]
-    }
 
     if waiting[sip.from] <= water[sip.from] {
       waiting[sip.from] -= 1
@@ -38,11 +35,7 @@ fn count_by_plot(sips: [Sip]) -> List<Int> {
   claim result.size == plot_count and every plot: Plot { result[plot] == drunk_from(sips, plot) }
 
   var counts = List.filled(plot_count, 0)
-  for at, sip in sips {
-    invariant every plot: Plot { counts[plot] == drunk_from(sips[..at], plot) }
-
-    counts[sip.from] += 1
-  }
+  for sip in sips { counts[sip.from] += 1 }
 
   counts
 }
