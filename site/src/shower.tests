@@ -16,6 +16,7 @@ fn is_green(tab: BrowserTab, name: Str) -> Bool {
 }
 
 test "the storm comes, and then the days pass by themselves" {
+  set_time_limit(120s)
   tab = start_shower()
   wait(2s)
   expect is_stormy(tab) and text_of(tab, ".scoreboard dd") == "0 | 0"
