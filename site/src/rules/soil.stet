@@ -14,10 +14,21 @@ pub fn serve(reaches: [Sip], edit water: List<Int>) -> List<Sip> {
     water[plot] >= 0 and water[plot] + drunk_from(result, plot) == (old water)[plot]
   }
 
+  // A plot serves all who reach for it if it began with a drop for each, and otherwise nobody.
+  claim result == reaches.filter(sip => drunk_from(reaches, sip.from) <= (old water)[sip.from])
+
   var waiting = count_by_plot(reaches), served = List<Sip>()
   for at, sip in reaches {
     // This sip is among those waiting, so a plot with enough for them all has a drop for it.
     invariant every plot: Plot { waiting[plot] >= drunk_from(reaches[at..], plot) }
+
+    // Serving a sip takes one from each side, so a plot is short all day or not at all.
+    invariant every plot: Plot {
+      water[plot] - waiting[plot] == (old water)[plot] - drunk_from(reaches, plot)
+    }
+
+    invariant served
+      == reaches[..at].filter(sip => drunk_from(reaches, sip.from) <= (old water)[sip.from])
 
     if waiting[sip.from] <= water[sip.from] {
       waiting[sip.from] -= 1
