@@ -1,5 +1,5 @@
 // Works out the week after the rain: what each plant reaches for each day, and what that scores.
-import ./garden { Garden, Gardener, Plant, Rain, rain_for }
+import ./garden { Garden, Gardener, Plant, Rain, Soil, rain_for }
 import ./plots { Plot, neighbors, plot_count, two_steps_from }
 import ./soil { Sip, drunk_from, serve }
 
@@ -7,8 +7,43 @@ pub const day_count = 7
 pub const last_poppy_day = 3
 pub const ironwood_wakes = 4
 
+// These two are README.md's figures. They don't use the game's tables, so a slip in those breaks
+// the claims on `bloom`.
+spec fn rain_due(seed_count: Int) -> Rain {
+  if seed_count < 12 { :sprinkle } else if seed_count < 16 { :soaking } else { :downpour }
+}
+
+spec fn drops_left_by(rain: Rain, soil: Soil) -> Int {
+  on_sand = match rain {
+    :sprinkle => 1
+    :soaking => 2
+    :downpour => 4
+  }
+
+  match soil {
+    :rock => 0
+    :sand => on_sand
+    :loam => on_sand + 1
+    :wash => on_sand + 2
+  }
+}
+
+claim every rain: Rain, soil: Soil { soil.holds(rain) == drops_left_by(rain, soil) }
+
 // Every drop that's drunk after the shower, in the order of the days.
-pub fn bloom(garden: Garden) -> List<Sip> { bloom_after(rain_for(garden.seed_count()), garden) }
+pub fn bloom(garden: Garden) -> List<Sip> {
+  spec rain = rain_due(garden.seed_count())
+
+  // The number of seeds decides which rain falls, and it blooms just as its forecast did.
+  claim result == bloom_after(rain, garden)
+
+  // Plants never drink more whole drops from a plot than that rain left there.
+  claim every plot: Plot {
+    drunk_from(result, plot) <= drops_left_by(rain, garden.beds[plot].soil)
+  }
+
+  bloom_after(rain_for(garden.seed_count()), garden)
+}
 
 // The same for any rain, which a forecast needs.
 pub fn bloom_after(rain: Rain, garden: Garden) -> List<Sip> {
