@@ -9,16 +9,25 @@ const west_edge: List<Plot> = [6, 13, 21, 30, 38]
 // A dry wash winds from west to east, with loam along its banks and a few rocks out on the sand.
 // The same number always gives the same desert.
 pub fn desert(number: Int) -> Garden {
+  claim result.seed_count() == 0 and result.bare_count() >= plot_count - rock_count
+
   var rng = random.new(number)
   var beds = List.filled(plot_count, Bed { soil: :sand })
   for plot in wash_course(edit rng) {
+    invariant every bed in beds { bed.is_bare() }
+
     beds[plot].soil = :wash
     for bank in neighbors[plot] {
+      invariant every bed in beds { bed.is_bare() }
+
       if beds[bank].soil == :sand and rng.below(4) > 0 { beds[bank].soil = :loam }
     }
   }
 
-  for _ in 0..rock_count {
+  for rocks in 0..rock_count {
+    invariant every bed in beds { bed.plant is none }
+    invariant beds.count(bed => bed.is_bare()) >= plot_count - rocks
+
     if sandy_plot(beds, edit rng) is some(plot) { beds[plot].soil = :rock }
   }
 

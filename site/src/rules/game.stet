@@ -1,7 +1,7 @@
 // Whose turn it is, what they may do, and when the shower comes.
 import json { Json }
 import ./bloom { bloom }
-import ./garden { Garden, Gardener, Planting }
+import ./garden { Garden, Gardener, Planting, has_a_choice }
 
 // Nobody may call the shower until this many seeds are buried.
 pub const opening_seeds = 6
@@ -24,9 +24,17 @@ pub type Game {
 }
   claim @buried == @garden.seed_count() and @buried <= @rains_at <= bursting_seeds + 1
   claim if @caller is none { @rains_at == bursting_seeds }
+  // Neither the plots nor a pouch can run out. A call at fifteen seeds takes a pouch's last two.
+  claim @garden.bare_count() + @buried > bursting_seeds
+  claim if @caller is none {
+    @garden.buried_by(@turn) == @buried / 2
+      and @garden.buried_by(@turn.rival()) == (@buried + 1) / 2
+  } else {
+    @garden.can_take(@turn, @rains_at - @buried)
+  }
 
 pub fn Game.new(garden: Garden, first: Gardener) -> Game {
-  require garden.seed_count() == 0
+  require garden.seed_count() == 0 and garden.bare_count() > bursting_seeds
 
   Game { garden, turn: first }
 }
@@ -94,6 +102,13 @@ pub fn Game.play(edit self, move: Move) {
       if @caller is none { @turn = @turn.rival() }
     }
   }
+}
+
+// A game can't stall. With each seed bringing the shower one nearer, it always comes.
+pub proof fn has_a_seed_until_it_rains(game: Game) {
+  claim game.has_rained() or any planting: Planting { game.allows(:plant(planting)) }
+
+  if not game.has_rained() { has_a_choice(game.garden, game.turn) }
 }
 
 // The same seeds in the same desert give the same bloom, however the two games got there.

@@ -1,5 +1,5 @@
 import ./desert { desert }
-import ./helpers { all_of, ironwood, lily, poppy }
+import ./helpers { all_of, ironwood, lily, named, poppy }
 
 fn after_opening() -> Game {
   var game = Game(all_of(:sand), :marigold)
@@ -29,7 +29,10 @@ test "a refused seed says why" {
   game = after_opening()
   expect game.refusal(:plant(ironwood("A1"))) == :taken
   expect game.refusal(:plant(lily("D5"))) == :none_left
-  expect Game(all_of(:rock), :violet).refusal(:plant(poppy("D5"))) == :rock
+
+  var rocky = all_of(:sand)
+  rocky.beds[named("D5")].soil = :rock
+  expect Game(rocky, :violet).refusal(:plant(poppy("D5"))) == :rock
 }
 
 test "whenever the call comes, there's a seed to bury until it rains" (

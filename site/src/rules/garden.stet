@@ -60,11 +60,32 @@ pub fn Garden.left_in_pouch(self, owner: Gardener, seed: Seed) -> Int {
   seed.in_pouch - @beds.count(bed => bed.plant == Plant { seed, owner })
 }
 
+pub spec fn Garden.buried_by(self, owner: Gardener) -> Int {
+  @beds.count(bed => bed.plant?.owner == owner)
+}
+
+pub fn Garden.bare_count(self) -> Int { @beds.count(bed => bed.is_bare()) }
+
+// How many seeds of all kinds each gardener starts with.
+const pouch_size = Seed.all.sum(seed => seed.in_pouch)
+
+// Whether this gardener has this many more seeds, and there are plots for them.
+pub spec fn Garden.can_take(self, owner: Gardener, seeds: Int) -> Bool {
+  @bare_count() >= seeds and @buried_by(owner) + seeds <= pouch_size
+}
+
 pub fn Garden.allows(self, owner: Gardener, planting: Planting) -> Bool {
   @beds[planting.plot].is_bare() and @left_in_pouch(owner, planting.seed) > 0
 }
 
 pub fn Garden.after(self, owner: Gardener, planting: Planting) -> Garden {
+  claim if @beds[planting.plot].is_bare() {
+    result.seed_count() == @seed_count() + 1
+      and result.bare_count() == @bare_count() - 1
+      and result.buried_by(owner) == @buried_by(owner) + 1
+      and result.buried_by(owner.rival()) == @buried_by(owner.rival())
+  }
+
   var beds = copy @beds
   beds[planting.plot].plant = Plant { seed: planting.seed, owner }
   Garden { beds }
@@ -73,8 +94,28 @@ pub fn Garden.after(self, owner: Gardener, planting: Planting) -> Garden {
 // Everything that this gardener could bury next.
 pub fn Garden.choices(self, owner: Gardener) -> List<Planting> {
   claim every planting: Planting { result.has(planting) == @allows(owner, planting) }
+  claim if @can_take(owner, 1) { not result.is_empty() }
 
+  proof if @can_take(owner, 1) { has_a_choice(self, owner) }
   all_plantings().filter(planting => @allows(owner, planting))
+}
+
+pub proof fn has_a_choice(garden: Garden, owner: Gardener) {
+  require garden.can_take(owner, 1)
+  claim any planting: Planting { garden.allows(owner, planting) }
+
+  adds_up_by_kind(garden.beds, owner)
+  seed = Seed.all.first_where(kind => garden.left_in_pouch(owner, kind) > 0) else :poppy
+  if garden.beds.find_where(bed => bed.is_bare()) is some(plot) {
+    prove garden.allows(owner, Planting { seed, plot })
+  }
+}
+
+proof fn adds_up_by_kind(beds: [Bed], owner: Gardener) {
+  claim beds.count(bed => bed.plant?.owner == owner)
+    == beds.count(bed => bed.plant == Plant { seed: :poppy, owner })
+      + beds.count(bed => bed.plant == Plant { seed: :lily, owner })
+      + beds.count(bed => bed.plant == Plant { seed: :ironwood, owner })
 }
 
 fn all_plantings() -> List<Planting> {
