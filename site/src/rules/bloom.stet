@@ -47,6 +47,10 @@ pub fn bloom(garden: Garden) -> List<Sip> {
 
 // The same for any rain, which a forecast needs.
 pub fn bloom_after(rain: Rain, garden: Garden) -> List<Sip> {
+  claim never panics
+  claim terminates
+  claim every sip in result { garden.beds[sip.plant].plant is not none }
+
   // Plants never drink more whole drops from a plot than its soil holds.
   claim every plot: Plot {
     drunk_from(result, plot) <= garden.beds[plot].soil.holds(rain)
@@ -61,6 +65,8 @@ pub fn bloom_after(rain: Rain, garden: Garden) -> List<Sip> {
         and water[plot] + drunk_from(sips, plot) == garden.beds[plot].soil.holds(rain)
     }
 
+    invariant every sip in sips { garden.beds[sip.plant].plant is not none }
+
     today = serve(reaches_on(day, garden, yesterday, trees), edit water)
     if day == ironwood_wakes { trees = today.map(sip => sip.plant) }
     sips.extend(today)
@@ -72,6 +78,8 @@ pub fn bloom_after(rain: Rain, garden: Garden) -> List<Sip> {
 
 // `trees` has the ironwoods that have woken, which are what casts shade.
 fn reaches_on(day: Int, garden: Garden, yesterday: [Sip], trees: [Plot]) -> List<Sip> {
+  claim every sip in result { garden.beds[sip.plant].plant is not none }
+
   var reaches = List<Sip>()
   for plot in 0..plot_count {
     plant = garden.beds[plot].plant else continue
@@ -133,6 +141,16 @@ pub fn drinker(garden: Garden, sip: Sip) -> Plant {
   garden.beds[sip.plant].plant else panic("only a plant can drink")
 }
 
-pub fn final_score(garden: Garden) -> Score { score(garden, bloom(garden)) }
+pub fn final_score(garden: Garden) -> Score {
+  claim never panics
+  claim result.marigold >= 0 and result.violet >= 0
 
-pub fn score_after(rain: Rain, garden: Garden) -> Score { score(garden, bloom_after(rain, garden)) }
+  score(garden, bloom(garden))
+}
+
+pub fn score_after(rain: Rain, garden: Garden) -> Score {
+  claim never panics
+  claim result.marigold >= 0 and result.violet >= 0
+
+  score(garden, bloom_after(rain, garden))
+}

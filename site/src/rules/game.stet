@@ -1,7 +1,7 @@
 // Whose turn it is, what they may do, and when the shower comes.
 import json { Json }
 import ./bloom { bloom }
-import ./garden { Garden, Gardener, Planting, has_a_choice }
+import ./garden { Garden, Gardener, Planting }
 
 // Nobody may call the shower until this many seeds are buried.
 pub const opening_seeds = 6
@@ -108,7 +108,9 @@ pub fn Game.play(edit self, move: Move) {
 pub proof fn has_a_seed_until_it_rains(game: Game) {
   claim game.has_rained() or any planting: Planting { game.allows(:plant(planting)) }
 
-  if not game.has_rained() { has_a_choice(game.garden, game.turn) }
+  if not game.has_rained() {
+    prove game.allows(:plant(game.garden.some_choice(game.turn)))
+  }
 }
 
 // The same seeds in the same desert give the same bloom, however the two games got there.

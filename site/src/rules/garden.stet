@@ -96,18 +96,17 @@ pub fn Garden.choices(self, owner: Gardener) -> List<Planting> {
   claim every planting: Planting { result.has(planting) == @allows(owner, planting) }
   claim if @can_take(owner, 1) { not result.is_empty() }
 
-  proof if @can_take(owner, 1) { has_a_choice(self, owner) }
+  prove if @can_take(owner, 1) { @allows(owner, @some_choice(owner)) }
   all_plantings().filter(planting => @allows(owner, planting))
 }
 
-pub proof fn has_a_choice(garden: Garden, owner: Gardener) {
-  require garden.can_take(owner, 1)
-  claim any planting: Planting { garden.allows(owner, planting) }
+// Names one allowed seed, to show that there is one.
+pub spec fn Garden.some_choice(self, owner: Gardener) -> Planting {
+  claim if @can_take(owner, 1) { @allows(owner, result) } by { adds_up_by_kind(@beds, owner) }
 
-  adds_up_by_kind(garden.beds, owner)
-  seed = Seed.all.first_where(kind => garden.left_in_pouch(owner, kind) > 0) else :poppy
-  if garden.beds.find_where(bed => bed.is_bare()) is some(plot) {
-    prove garden.allows(owner, Planting { seed, plot })
+  Planting {
+    seed: Seed.all.first_where(seed => @left_in_pouch(owner, seed) > 0) else :poppy,
+    plot: @beds.find_where(bed => bed.is_bare()) else 0,
   }
 }
 

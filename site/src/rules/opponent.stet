@@ -15,12 +15,21 @@ pub table Opponent | title: Str   | daring: Int {
 
 pub Opponent is Json
 
+fn Opponent.dares(self, verdict: Verdict) -> Bool {
+  i128(verdict.upsets) * 100 <= i128(verdict.tested) * @daring
+}
+
 // A call comes with the test that it passed, so that the page can tell the player their chances.
 pub type Decision = plant(Planting) | call(Verdict)
 
 // `whim` seeds the small mistakes that the two weaker opponents make.
 pub fn decide(opponent: Opponent, game: Game, whim: Int) -> Decision {
   require not game.has_rained()
+
+  // It always comes up with a move, and one that the rules allow.
+  claim never panics
+  claim terminates
+  claim if result is :plant(planting) { game.allows(:plant(planting)) }
 
   // It never calls until it has found what the best of all your pairs of last moves would do.
   claim if result is :call(verdict) {
@@ -53,10 +62,13 @@ pub fn decide(opponent: Opponent, game: Game, whim: Int) -> Decision {
 fn prefers_calling(opponent: Opponent, weighing: Weighing) -> Bool {
   Weighing { plant, call } = weighing
   if call.upsets == 0 { return true }
-  call.upsets * 100 <= opponent.daring * call.tested and (opponent == :jackrabbit or plant.lead < 0)
+  opponent.dares(call) and (opponent == :jackrabbit or plant.lead < 0)
 }
 
 fn choose_seed(opponent: Opponent, game: Game, whim: Int) -> Planting {
+  proved require not game.has_rained()
+  claim game.allows(:plant(result))
+
   var rng = random.new(whim)
   match opponent {
     :jackrabbit => best_by(game, choice => promise(game, choice, :early_call) + rng.below(12))
@@ -69,6 +81,8 @@ fn choose_seed(opponent: Opponent, game: Game, whim: Int) -> Planting {
 }
 
 fn best_last_seed(game: Game) -> Planting {
+  proved require not game.has_rained()
+
   if game.seeds_to_go() == 2 {
     return test_call(game.garden, game.turn.rival()).strongest.first
   }

@@ -20,6 +20,9 @@ fn rain_aimed_at(game: Game, aim: Aim) -> Rain {
 
 // The allowed seed that `rating` likes best.
 pub fn best_by(game: Game, rating: fn(Planting) -> Int) -> Planting {
+  proved require not game.has_rained()
+  claim game.allows(:plant(result))
+
   game.garden.choices(game.turn).max_by(rating) else panic("there's always a seed to bury")
 }
 
@@ -30,6 +33,10 @@ const plans_played_out = 10
 
 // Plays the most promising seeds out to the shower, and keeps the one that ends best.
 pub fn best_plan(game: Game) -> Plan {
+  proved require not game.has_rained()
+  claim never panics
+  claim game.allows(:plant(result.planting))
+
   var plans = game.garden.choices(game.turn).map(planting => {
     Plan { planting, lead: promise(game, planting, :full_cloud) }
   })
@@ -42,10 +49,14 @@ pub fn best_plan(game: Game) -> Plan {
 
 // The gardener's final lead, if both then take the most promising seed each turn and nobody calls.
 fn play_out(game: Game, planting: Planting) -> Int {
+  proved require game.allows(:plant(planting))
+  claim never panics
+
   var future = copy game
   bury(edit future, planting)
   while not future.has_rained() {
     next = best_by(future, choice => promise(future, choice, :full_cloud))
+    prove future.allows(:plant(next))
     bury(edit future, next)
   }
 
@@ -53,6 +64,10 @@ fn play_out(game: Game, planting: Planting) -> Int {
 }
 
 fn bury(edit game: Game, planting: Planting) {
+  require game.allows(:plant(planting))
+  claim never panics
+  claim game.seeds_to_go() == old game.seeds_to_go() - 1
+
   game.play(:plant(planting)) catch _ { panic("one of the choices was refused") }
 }
 
@@ -61,6 +76,9 @@ pub data Weighing { plant: Plan, call: Verdict }
 
 pub fn weigh(game: Game) -> Weighing {
   require game.allows(:call)
+  claim never panics
+  claim terminates
+  claim result.call == test_call(game.garden, game.turn)
 
   Weighing { plant: best_plan(game), call: test_call(game.garden, game.turn) }
 }

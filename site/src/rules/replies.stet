@@ -20,6 +20,10 @@ pub fn lead_after(garden: Garden, caller: Gardener, first: Planting, second: Pla
 }
 
 pub fn test_call(garden: Garden, caller: Gardener) -> Verdict {
+  proved require garden.can_take(caller.rival(), 2)
+  claim never panics
+  claim terminates
+
   // No two moves, in either order, do better for the rival than the strongest reply.
   claim every first: Planting, second: Planting {
     if can_reply(garden, caller, first, second) {
@@ -30,7 +34,11 @@ pub fn test_call(garden: Garden, caller: Gardener) -> Verdict {
   claim is_real(garden, caller, result.strongest)
   claim (result.upsets == 0) == (result.strongest.lead > 0)
 
-  replies = all_replies(garden, caller)
+  proof has_a_reply(garden, caller)
+  replies = last_pairs(garden, caller).map(((first, second)) => {
+    Reply { first, second, lead: lead_after(garden, caller, first, second) }
+  })
+
   strongest = replies.min_by(reply => reply.lead) else panic("a rival always has two seeds left")
   prove every first: Planting, second: Planting {
     if can_reply(garden, caller, first, second) {
@@ -44,28 +52,40 @@ pub fn test_call(garden: Garden, caller: Gardener) -> Verdict {
 }
 
 // Two seeds bloom alike in either order, so each pair is listed once, with its lower plot first.
-fn all_replies(garden: Garden, caller: Gardener) -> List<Reply> {
-  claim every reply in result { is_real(garden, caller, reply) }
+fn last_pairs(garden: Garden, caller: Gardener) -> List<(Planting, Planting)> {
   claim every first: Planting, second: Planting {
-    if can_reply(garden, caller, first, second) and first.plot < second.plot {
-      result.has(Reply { first, second, lead: lead_after(garden, caller, first, second) })
-    }
+    result.has((first, second))
+      == (can_reply(garden, caller, first, second) and first.plot < second.plot)
   }
 
-  garden.choices(caller.rival()).flat_map(first => replies_starting(garden, caller, first))
+  firsts = garden.choices(caller.rival())
+  var pairs = List<(Planting, Planting)>()
+  for done, next in firsts {
+    invariant every first: Planting, second: Planting {
+      pairs.has((first, second))
+        == (firsts[..done].has(first)
+          and garden.after(caller.rival(), first).allows(caller.rival(), second)
+          and first.plot < second.plot)
+    }
+
+    pairs.append(pairs_starting(garden, caller.rival(), next))
+  }
+
+  pairs
 }
 
-fn replies_starting(garden: Garden, caller: Gardener, first: Planting) -> List<Reply> {
-  claim every second: Planting {
-    if can_reply(garden, caller, first, second) and first.plot < second.plot {
-      result.has(Reply { first, second, lead: lead_after(garden, caller, first, second) })
-    }
+fn pairs_starting(garden: Garden, rival: Gardener, first: Planting) -> List<(Planting, Planting)> {
+  claim every one: Planting, second: Planting {
+    result.has((one, second))
+      == (one == first
+        and garden.after(rival, first).allows(rival, second)
+        and first.plot < second.plot)
   }
 
-  garden.after(caller.rival(), first)
-    .choices(caller.rival())
+  garden.after(rival, first)
+    .choices(rival)
     .filter(second => first.plot < second.plot)
-    .map(second => Reply { first, second, lead: lead_after(garden, caller, first, second) })
+    .map(second => (first, second))
 }
 
 pub spec fn is_real(garden: Garden, caller: Gardener, reply: Reply) -> Bool {
@@ -81,4 +101,18 @@ proof fn either_order(garden: Garden, caller: Gardener, first: Planting, second:
       and garden.after(rival, first).after(rival, second)
         == garden.after(rival, second).after(rival, first)
   }
+}
+
+proof fn has_a_reply(garden: Garden, caller: Gardener) {
+  spec rival = caller.rival()
+
+  require garden.can_take(rival, 2)
+
+  claim any first: Planting, second: Planting {
+    can_reply(garden, caller, first, second) and first.plot < second.plot
+  }
+
+  first = garden.some_choice(rival)
+  second = garden.after(rival, first).some_choice(rival)
+  either_order(garden, caller, first, second)
 }
