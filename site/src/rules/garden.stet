@@ -94,6 +94,7 @@ pub fn Garden.after(self, owner: Gardener, planting: Planting) -> Garden {
 // Everything that this gardener could bury next.
 pub fn Garden.choices(self, owner: Gardener) -> List<Planting> {
   claim every planting: Planting { result.has(planting) == @allows(owner, planting) }
+  claim result.all_distinct(planting => planting)
   claim if @can_take(owner, 1) { not result.is_empty() }
 
   prove if @can_take(owner, 1) { @allows(owner, @some_choice(owner)) }
@@ -119,6 +120,7 @@ proof fn adds_up_by_kind(beds: [Bed], owner: Gardener) {
 
 fn all_plantings() -> List<Planting> {
   claim every planting: Planting { result.has(planting) }
+  claim result.all_distinct(planting => planting)
 
   var found = List<Planting>()
   for plot in 0..plot_count {

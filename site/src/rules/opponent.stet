@@ -40,6 +40,14 @@ pub fn decide(opponent: Opponent, game: Game, whim: Int) -> Decision {
     }
   }
 
+  // What it tells you is that test's own verdict, with a real reply and the true counts.
+  claim if result is :call(verdict) { verdict == test_call(game.garden, game.turn) }
+
+  // It calls just when its manner says that it should.
+  claim (result is :call(_))
+    == (game.allows(:call)
+      and should_call(opponent, test_call(game.garden, game.turn), best_plan(game).lead))
+
   // The tortoise never calls a shower that it could lose or tie.
   claim if opponent == :tortoise and result is :call(_) {
     every first: Planting, second: Planting {
@@ -55,6 +63,15 @@ pub fn decide(opponent: Opponent, game: Game, whim: Int) -> Decision {
   }
 
   :plant(choose_seed(opponent, game, whim))
+}
+
+spec fn should_call(opponent: Opponent, verdict: Verdict, lead_if_planting: Int) -> Bool {
+  Verdict { tested, upsets, .. } = verdict
+  match opponent {
+    :jackrabbit => upsets * 100 <= 8 * tested
+    :coyote => upsets == 0 or (lead_if_planting < 0 and upsets * 100 <= 15 * tested)
+    :tortoise => upsets == 0
+  }
 }
 
 // All three take a sure win. The jackrabbit also gambles for the fun of it, and the coyote when

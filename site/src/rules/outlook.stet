@@ -78,7 +78,7 @@ pub fn weigh(game: Game) -> Weighing {
   require game.allows(:call)
   claim never panics
   claim terminates
-  claim result.call == test_call(game.garden, game.turn)
+  claim result.plant == best_plan(game) and result.call == test_call(game.garden, game.turn)
 
   Weighing { plant: best_plan(game), call: test_call(game.garden, game.turn) }
 }

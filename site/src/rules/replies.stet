@@ -31,8 +31,14 @@ pub fn test_call(garden: Garden, caller: Gardener) -> Verdict {
     }
   }
 
+  // That reply can really be played, and ends as it says.
   claim is_real(garden, caller, result.strongest)
   claim (result.upsets == 0) == (result.strongest.lead > 0)
+
+  // Each pair of allowed seeds counts once, and is an upset if the caller then doesn't win.
+  claim result.tested == last_pairs(garden, caller).size
+  claim result.upsets == last_pairs(garden, caller)
+    .count(((first, second)) => lead_after(garden, caller, first, second) <= 0)
 
   proof has_a_reply(garden, caller)
   replies = last_pairs(garden, caller).map(((first, second)) => {
@@ -53,6 +59,7 @@ pub fn test_call(garden: Garden, caller: Gardener) -> Verdict {
 
 // Two seeds bloom alike in either order, so each pair is listed once, with its lower plot first.
 fn last_pairs(garden: Garden, caller: Gardener) -> List<(Planting, Planting)> {
+  claim result.all_distinct(pair => pair)
   claim every first: Planting, second: Planting {
     result.has((first, second))
       == (can_reply(garden, caller, first, second) and first.plot < second.plot)
@@ -75,6 +82,7 @@ fn last_pairs(garden: Garden, caller: Gardener) -> List<(Planting, Planting)> {
 }
 
 fn pairs_starting(garden: Garden, rival: Gardener, first: Planting) -> List<(Planting, Planting)> {
+  claim result.all_distinct(pair => pair)
   claim every one: Planting, second: Planting {
     result.has((one, second))
       == (one == first
