@@ -61,8 +61,7 @@ pub fn bloom_after(rain: Rain, garden: Garden) -> List<Sip> {
   for day in 1..=day_count {
     // Every drop that fell is either still in the soil or has been drunk.
     invariant every plot: Plot {
-      water[plot] >= 0
-        and water[plot] + drunk_from(sips, plot) == garden.beds[plot].soil.holds(rain)
+      water[plot] + drunk_from(sips, plot) == garden.beds[plot].soil.holds(rain)
     }
 
     invariant every sip in sips { garden.beds[sip.plant].plant is not none }
@@ -153,4 +152,52 @@ pub fn score_after(rain: Rain, garden: Garden) -> Score {
   claim result.marigold >= 0 and result.violet >= 0
 
   score(garden, bloom_after(rain, garden))
+}
+
+// Each plot has the same soil and the same kind of seed, whoever buried it.
+pub spec fn are_sown_alike(one: Garden, other: Garden) -> Bool {
+  every plot: Plot {
+    one.beds[plot].soil == other.beds[plot].soil
+      and one.beds[plot].plant?.seed == other.beds[plot].plant?.seed
+  }
+}
+
+// Who owns a plant decides only who scores it, and never what it drinks.
+pub proof fn bloom_ignores_owners(one: Garden, other: Garden) {
+  require are_sown_alike(one, other)
+  claim bloom(one) == bloom(other)
+
+  prove one.seed_count() == other.seed_count()
+
+  week_ignores_owners(rain_due(one.seed_count()), one, other)
+}
+
+proof fn week_ignores_owners(rain: Rain, one: Garden, other: Garden) {
+  require are_sown_alike(one, other)
+  claim bloom_after(rain, one) == bloom_after(rain, other)
+
+  prove every day: Int, yesterday: List<Sip>, trees: List<Plot> {
+    if 1 <= day <= day_count {
+      reaches_on(day, one, yesterday, trees) == reaches_on(day, other, yesterday, trees)
+    }
+  } by {
+    day_ignores_owners(day, one, other, yesterday, trees)
+  }
+
+  // Each day starts alike in both gardens, and so ends alike.
+  prove every days in 0..=day_count {
+    bloom_after.given(rain, one).after(days).water
+        == bloom_after.given(rain, other).after(days).water
+      and bloom_after.given(rain, one).after(days).sips
+        == bloom_after.given(rain, other).after(days).sips
+      and bloom_after.given(rain, one).after(days).trees
+        == bloom_after.given(rain, other).after(days).trees
+      and bloom_after.given(rain, one).after(days).yesterday
+        == bloom_after.given(rain, other).after(days).yesterday
+  }
+}
+
+proof fn day_ignores_owners(day: Int, one: Garden, other: Garden, yesterday: [Sip], trees: [Plot]) {
+  require are_sown_alike(one, other), 1 <= day <= day_count
+  claim reaches_on(day, one, yesterday, trees) == reaches_on(day, other, yesterday, trees)
 }

@@ -1,7 +1,7 @@
 // Makes the ground that a game is played on.
 import random
 import ./garden { Bed, Garden }
-import ./plots { Plot, neighbors, places, plot_count }
+import ./plots { Plot, column_count, neighbors, places, plot_count }
 
 const rock_count = 3
 const west_edge: List<Plot> = [6, 13, 21, 30, 38]
@@ -9,6 +9,8 @@ const west_edge: List<Plot> = [6, 13, 21, 30, 38]
 // A dry wash winds from west to east, with loam along its banks and a few rocks out on the sand.
 // The same number always gives the same desert.
 pub fn desert(number: Int) -> Garden {
+  claim never panics
+  claim terminates
   claim result.seed_count() == 0 and result.bare_count() >= plot_count - rock_count
 
   var rng = random.new(number)
@@ -37,6 +39,8 @@ pub fn desert(number: Int) -> Garden {
 fn wash_course(edit rng: random.Rng) -> List<Plot> {
   var course = List<Plot>(), next = rng.choice(west_edge)
   while next is some(plot) {
+    decreases if next is some(head) { column_count - places[head].column } else { 0 }
+
     course.push(plot)
     next = rng.choice(neighbors[plot].filter(other => places[other].column > places[plot].column))
   }

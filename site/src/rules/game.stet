@@ -1,6 +1,5 @@
 // Whose turn it is, what they may do, and when the shower comes.
 import json { Json }
-import ./bloom { bloom }
 import ./garden { Garden, Gardener, Planting }
 
 // Nobody may call the shower until this many seeds are buried.
@@ -111,9 +110,4 @@ pub proof fn has_a_seed_until_it_rains(game: Game) {
   if not game.has_rained() {
     prove game.allows(:plant(game.garden.some_choice(game.turn)))
   }
-}
-
-// The same seeds in the same desert give the same bloom, however the two games got there.
-pub proof fn same_seeds_bloom_alike(one: Game, other: Game) {
-  claim if one.garden.beds == other.garden.beds { bloom(one.garden) == bloom(other.garden) }
 }

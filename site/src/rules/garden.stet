@@ -34,7 +34,7 @@ pub fn rain_for(seed_count: Int) -> Rain {
 }
 
 // How many whole drops a plot of this soil holds after the rain.
-pub fn Soil.holds(self, rain: Rain) -> Int {
+pub fn Soil.holds(self, rain: Rain) -> Size {
   match self {
     :rock => 0
     :sand => rain.drops
@@ -79,6 +79,16 @@ pub fn Garden.allows(self, owner: Gardener, planting: Planting) -> Bool {
 }
 
 pub fn Garden.after(self, owner: Gardener, planting: Planting) -> Garden {
+  // The seed goes in its plot, and nothing else changes.
+  claim every plot: Plot {
+    result.beds[plot]
+      == if plot == planting.plot {
+        Bed { soil: @beds[plot].soil, plant: Plant { seed: planting.seed, owner } }
+      } else {
+        @beds[plot]
+      }
+  }
+
   claim if @beds[planting.plot].is_bare() {
     result.seed_count() == @seed_count() + 1
       and result.bare_count() == @bare_count() - 1

@@ -8,6 +8,8 @@ pub type Plot = Int where 0 <= it < plot_count
 // A column is half a plot wide, since each row is shifted by half a plot from the next.
 pub data Place { row: Int, column: Int }
 
+pub const column_count = 17
+
 pub const places: List<Place> = lay_out_rows()
 pub const neighbors: List<List<Plot>> = places.map(place => ring(place, 1))
 pub const two_steps_from: List<List<Plot>> = places.map(place => ring(place, 2))

@@ -7,12 +7,10 @@ pub data Sip { day: Int, plant: Plot, from: Plot }
 
 // Returns the sips that are drunk, out of those that the plants reach for on one day. A drop can't
 // be split and no plant comes first, so a plot that hasn't a drop for each of them serves none.
-pub fn serve(reaches: [Sip], edit water: List<Int>) -> List<Sip> {
-  proved require water.size == plot_count and every plot: Plot { water[plot] >= 0 }
+pub fn serve(reaches: [Sip], edit water: List<Size>) -> List<Sip> {
+  require water.size == plot_count
   claim water.size == plot_count
-  claim every plot: Plot {
-    water[plot] >= 0 and water[plot] + drunk_from(result, plot) == (old water)[plot]
-  }
+  claim every plot: Plot { water[plot] + drunk_from(result, plot) == (old water)[plot] }
 
   // A plot serves all who reach for it if it began with a drop for each, and otherwise nobody.
   claim result == reaches.filter(sip => drunk_from(reaches, sip.from) <= (old water)[sip.from])

@@ -1,5 +1,5 @@
 test "a plot that's a drop short keeps its water, and doesn't hold up another plot" {
-  var water = List.filled(plot_count, 2)
+  var water = List.filled(plot_count, Size(2))
   crowded = [0, 1, 2].map(plant => Sip { day: 2, plant, from: 7 })
   pair = [0, 1].map(plant => Sip { day: 2, plant, from: 8 })
   expect serve(crowded + pair, edit water) == pair
