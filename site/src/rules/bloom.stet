@@ -124,9 +124,31 @@ pub fn Score.of(self, gardener: Gardener) -> Int {
 }
 
 // It's negative for the gardener who's behind.
-pub fn Score.lead_of(self, gardener: Gardener) -> Int { @of(gardener) - @of(gardener.rival()) }
+pub inline fn Score.lead_of(self, gardener: Gardener) -> Int {
+  claim result == if gardener == :marigold { @marigold - @violet } else { @violet - @marigold }
+
+  @of(gardener) - @of(gardener.rival())
+}
+
+// Each drop scores for whoever buried the plant that drank it, by README.md's figures.
+spec fn points_for(gardener: Gardener, plant: Plant?) -> Int {
+  Plant { seed, owner } = plant else return 0
+  if owner != gardener { return 0 }
+  match seed {
+    :poppy => 1
+    :lily => 5
+    :ironwood => 2
+  }
+}
+
+spec fn is_score_of(garden: Garden, sips: [Sip], total: Score) -> Bool {
+  total.marigold == sips.sum(sip => points_for(:marigold, garden.beds[sip.plant].plant))
+    and total.violet == sips.sum(sip => points_for(:violet, garden.beds[sip.plant].plant))
+}
 
 pub fn score(garden: Garden, sips: [Sip]) -> Score {
+  claim is_score_of(garden, sips, result)
+
   var total = Score {}
   for sip in sips {
     Plant { seed, owner } = drinker(garden, sip)
@@ -143,6 +165,7 @@ pub fn drinker(garden: Garden, sip: Sip) -> Plant {
 pub fn final_score(garden: Garden) -> Score {
   claim never panics
   claim result.marigold >= 0 and result.violet >= 0
+  claim is_score_of(garden, bloom(garden), result)
 
   score(garden, bloom(garden))
 }
@@ -150,6 +173,7 @@ pub fn final_score(garden: Garden) -> Score {
 pub fn score_after(rain: Rain, garden: Garden) -> Score {
   claim never panics
   claim result.marigold >= 0 and result.violet >= 0
+  claim is_score_of(garden, bloom_after(rain, garden), result)
 
   score(garden, bloom_after(rain, garden))
 }
