@@ -4,7 +4,7 @@ import worker
 import ./rules/game { Move }
 import ./rules/garden { Gardener }
 import ./rules/journal { Journal, Setup }
-import ./rules/opponent { Opponent, decide }
+import ./rules/opponent { Opponent }
 import ./rules/replies { Verdict }
 
 const first_visit = Setup { desert_number: 1, opponent: :jackrabbit, first: :marigold }
@@ -12,7 +12,7 @@ const first_visit = Setup { desert_number: 1, opponent: :jackrabbit, first: :mar
 // The player gets this long to see their own seed land.
 const opponent_pause = 700ms
 
-live saved = storage.slot("game", Journal { setup: first_visit })
+live saved = storage.slot("game", Journal(first_visit))
 
 pub live setup = @saved.value.setup
 pub live moves = @saved.value.moves
@@ -22,7 +22,7 @@ pub live current = @saved.value.game()
 // The gardener whose pouch and chances the page shows.
 pub live player: Gardener = if @setup.opponent is none { @current.turn } else { :marigold }
 pub live can_play = not @current.has_rained() and @current.turn == @player
-pub live is_opponents_turn = not @current.has_rained() and @current.turn != @player
+pub live is_opponents_turn = @saved.value.is_opponents_turn()
 
 pub fn name_of(gardener: Gardener) -> Text {
   match (gardener, @setup.opponent) {
@@ -34,20 +34,16 @@ pub fn name_of(gardener: Gardener) -> Text {
 }
 
 pub fn start(rival: Opponent?, first: Gardener) {
-  @saved.set(Journal {
-    setup: Setup { desert_number: Random.below(1_000_000), opponent: rival, first },
-  })
+  @saved.set(Journal(Setup { desert_number: Random.below(1_000_000), opponent: rival, first }))
+}
+
+pub fn play(move: Move) {
+  seen = @saved.value
+  save(seen, seen.after(move) else panic("the page only offers moves that are allowed"))
 }
 
 // The move is dropped if another tab has changed the game since this one last heard.
-pub fn play(move: Move, verdict: Verdict? = none) {
-  seen = @saved.value
-  next = Journal {
-    ..seen,
-    moves: seen.moves + [move],
-    verdict: if move is :call { verdict } else { seen.verdict },
-  }
-
+fn save(seen: Journal, next: Journal) {
   @saved.change(journal => {
     if journal == seen { journal = next }
   })
@@ -57,16 +53,11 @@ task play_opponent {
   run while @is_opponents_turn
   restart on @saved.value
 
-  rival = @setup.opponent else return
-  position = @current
+  seen = @saved.value
   whim = Random.below(1_000_000)
   await sleep(opponent_pause)
 
   // If a worker can't be loaded, it's better to hold up the page for a moment than never to move.
-  decision =
-    await worker.run(() => decide(rival, position, whim)) else decide(rival, position, whim)
-  match decision {
-    :plant(planting) => play(:plant(planting))
-    :call(verdict) => play(:call, verdict: verdict)
-  }
+  next = await worker.run(() => seen.after_opponent(whim)) else seen.after_opponent(whim)
+  save(seen, next)
 }

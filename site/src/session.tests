@@ -1,5 +1,5 @@
 import test_tabs { open_tab, wait }
-import ./rules/helpers { ironwood, lily, poppy }
+import ./rules/helpers { called_by_jackrabbit, ironwood, lily, poppy }
 import ./steps { caught_napping, click_plot, open_game, pick, poppy_rush, text_of }
 
 with test_tabs
@@ -70,4 +70,17 @@ test "the tortoise calls when nothing can catch it" {
   wait(1s)
   expect text_of(tab, ".news")
     == "Tortoise called the shower! It tested all 2,223 pairs of seeds you could bury, and none would win or tie."
+}
+
+test "an opponent's saved call is shown with its verdict, and is set aside without one" {
+  tab = open_game([])
+  tab.store(:local, "game", called_by_jackrabbit)
+  tab.reload()
+  expect text_of(tab, ".headline") == "Your last seed"
+  expect text_of(tab, ".news").ends_with("3,280 pairs of seeds you could bury, and 19 would win or tie.")
+
+  (untested, _) = called_by_jackrabbit.cut_text(`,"verdict"`)
+  tab.store(:local, "game", untested.replace("jackrabbit", "tortoise") + `}`)
+  tab.reload()
+  expect text_of(tab, ".headline") == "Your turn" and tab.is_visible("bursts in 16 seeds")
 }

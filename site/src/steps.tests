@@ -4,8 +4,8 @@ import test_tabs { BrowserTab, TestColor, css, open_blank_tab }
 import ./paint/layout { Point, center_of }
 import ./rules/game { Move }
 import ./rules/garden { Planting }
-import ./rules/helpers { ironwood, lily, named, poppy }
-import ./rules/journal { Journal, Setup }
+import ./rules/helpers { SavedGame, ironwood, lily, named, poppy }
+import ./rules/journal { Setup }
 import ./rules/opponent { Opponent }
 
 // The tests use desert 1, where "." is sand, "l" is loam, "w" is the wash and "#" is rock.
@@ -26,7 +26,7 @@ pub fn open_game(
   if is_phone { tab.add_touch_screen() }
   tab.resize(if is_phone { 390 } else { 1366 }, 800)
   setup = Setup { desert_number: 1, opponent, first: :marigold }
-  journal = Journal { setup, moves: seeds.map(planting => Move.plant(planting)) }
+  journal = SavedGame { setup, moves: seeds.map(planting => Move.plant(planting)) }
   tab.store(:local, "game", json.encode(journal))
   tab.visit("/")
   tab.set_frame_rate(2)

@@ -1,5 +1,9 @@
+import json { Json }
+import ./game { Move }
 import ./garden { Bed, Garden, Planting, Soil }
+import ./journal { Setup }
 import ./plots { Plot, plot_count, plot_name }
+import ./replies { Verdict }
 
 pub fn named(name: Str) -> Plot {
   for plot in 0..plot_count {
@@ -20,3 +24,16 @@ pub fn sown(take ground: Garden, marigold: [Planting], violet: [Planting] = []) 
   for planting in violet { ground = ground.after(:violet, planting) }
   ground
 }
+
+// A journal's fields without its rules, so that a test can save any game, or forge one.
+pub data SavedGame { setup: Setup, moves: List<Move>, verdict: Verdict? = none }
+pub SavedGame is Json
+
+// As the first release saved it. The jackrabbit has gambled, and you've buried one of your two seeds.
+pub const called_by_jackrabbit = `{"setup":{"desert_number":1,"opponent":"jackrabbit","first":"marigold"},"moves":[`
+  + `{"plant":{"seed":"ironwood","plot":14}},{"plant":{"seed":"poppy","plot":23}},`
+  + `{"plant":{"seed":"ironwood","plot":19}},{"plant":{"seed":"poppy","plot":27}},`
+  + `{"plant":{"seed":"ironwood","plot":42}},{"plant":{"seed":"poppy","plot":41}},`
+  + `{"plant":{"seed":"lily","plot":0}},"call",{"plant":{"seed":"poppy","plot":4}}],`
+  + `"verdict":{"tested":3280,"upsets":19,"strongest":`
+  + `{"first":{"seed":"poppy","plot":22},"second":{"seed":"poppy","plot":35},"lead":-7}}}`

@@ -4,19 +4,37 @@ import ./bloom { bloom, bloom_ignores_owners }
 import ./desert { desert }
 import ./game { Game, Move }
 import ./garden { Garden, Gardener, Planting }
-import ./opponent { Opponent }
+import ./opponent { Opponent, decide }
 import ./plots { Plot }
-import ./replies { Verdict }
+import ./replies { Verdict, test_call }
 
 // An opponent always plays violet. With none, two people share the page.
 pub data Setup { desert_number: Int, opponent: Opponent?, first: Gardener }
 pub Setup is Json
 
 // `verdict` is what the opponent found when it tested its call.
-pub data Journal { setup: Setup, moves: List<Move> = [], verdict: Verdict? = none }
-  where replay(setup, moves) is not none
+pub type Journal {
+  pub readonly setup: Setup,
+  pub readonly moves: List<Move> = [],
+  pub readonly verdict: Verdict? = none,
+} where replay(setup, moves) is not none
+  // This is proved of every journal that the page makes, and tested on each one that it loads.
+  claim fits_the_call(@setup, @moves, @verdict)
 
 pub Journal is Json
+
+// If the opponent has called, this is the true verdict on that call, and a risk that it dares to
+// take. Otherwise there's no verdict.
+fn fits_the_call(setup: Setup, moves: [Move], verdict: Verdict?) -> Bool {
+  rival = setup.opponent else return verdict is none
+  at = moves.find(:call) else return verdict is none
+  before = replay(setup, moves[..at]) else return false
+  if before.turn == :marigold { return verdict is none }
+  found = verdict else return false
+  before.allows(:call) and found == test_call(before.garden, :violet) and rival.dares(found)
+}
+
+pub fn Journal.new(setup: Setup) -> Journal { Journal { setup } }
 
 pub fn Journal.game(self) -> Game {
   claim is_sown_by(@moves, desert(@setup.desert_number), result.garden)
@@ -24,16 +42,69 @@ pub fn Journal.game(self) -> Game {
   replay(@setup, @moves) else panic("a journal has only moves that were allowed")
 }
 
+pub fn Journal.is_opponents_turn(self) -> Bool {
+  game = @game()
+  @setup.opponent is not none and game.turn == :violet and not game.has_rained()
+}
+
+// It's the same game, one allowed move later.
+pub spec fn Journal.follows(self, earlier: Journal) -> Bool {
+  move = @moves.last() else return false
+  @setup == earlier.setup and @moves == earlier.moves + [move] and earlier.game().allows(move)
+}
+
+// A person's move. It's refused if the rules forbid it, or if it would be made for the opponent.
+pub fn Journal.after(self, move: Move) -> Journal? {
+  claim (result is not none) == (@game().allows(move) and not @is_opponents_turn())
+  claim if result is some(next) { next.follows(self) and next.moves.last() == move }
+
+  if @is_opponents_turn() or not @game().allows(move) { return none }
+  Journal { ..self, moves: @moves + [move] }
+}
+
+// The opponent's move. It's decided here, so that a call can't be parted from its test.
+pub fn Journal.after_opponent(self, whim: Int) -> Journal {
+  require @is_opponents_turn()
+  claim never panics
+  claim result.follows(self)
+
+  rival = @setup.opponent else panic("it's the opponent's turn")
+  match decide(rival, @game(), whim) {
+    :plant(planting) => Journal { ..self, moves: @moves + [Move.plant(planting)] }
+    :call(verdict) => Journal { ..self, moves: @moves + [Move.call], verdict }
+  }
+}
+
+fn Setup.start(self) -> Game { Game(desert(@desert_number), @first) }
+
 fn replay(setup: Setup, moves: [Move]) -> Game? {
+  claim never panics
+  claim result == played(setup.start(), moves)
   claim if result is some(game) { is_sown_by(moves, desert(setup.desert_number), game.garden) }
 
-  var game = Game(desert(setup.desert_number), setup.first)
+  var game = setup.start()
   for done, move in moves {
+    invariant played(setup.start(), moves[..done]) == game
     invariant is_sown_by(moves[..done], desert(setup.desert_number), game.garden)
 
-    game.play(move) catch _ { return none }
+    game.play(move) catch _ {
+      prove every later in done + 1..=moves.size { played(setup.start(), moves[..later]) is none }
+      return none
+    }
   }
 
+  game
+}
+
+// This is `replay` from the last move back, which is how a journal grows.
+spec fn played(start: Game, moves: [Move]) -> Game? {
+  claim if result is some(game) {
+    (game.caller is none) == (start.caller is none and not moves.has(:call))
+  }
+
+  last = moves.last() else return start
+  var game = try played(start, moves[..moves.size - 1])
+  game.play(last) catch _ { return none }
   game
 }
 

@@ -15,7 +15,7 @@ pub table Opponent | title: Str   | daring: Int {
 
 pub Opponent is Json
 
-fn Opponent.dares(self, verdict: Verdict) -> Bool {
+pub fn Opponent.dares(self, verdict: Verdict) -> Bool {
   i128(verdict.upsets) * 100 <= i128(verdict.tested) * @daring
 }
 
