@@ -10,8 +10,21 @@ import ./keys
 import ./new_game { NewGame }
 import ./pouch { Pouch }
 import ./scales { Scales }
+import ./session
 import ./shower
 import ./status { Status }
+
+// These cover every handler and task. A game changes only through `session.save`, which adds at
+// most one allowed move, and only the two views that offer a new game can replace it.
+claim never uses Storage.set except [session.save, session.start, ForecastSwitch]
+claim never uses session.start except [NewGame, Harvest]
+
+// The opponent's moves come from its own task, and a person calls only after saying yes to it.
+claim never uses session.save except [session.play, session.play_opponent]
+
+claim before session.play(move) {
+  if move is :call { dialog.confirm returned true }
+}
 
 view Page() {
   var shows_guide = false

@@ -38,16 +38,11 @@ pub fn start(rival: Opponent?, first: Gardener) {
 }
 
 pub fn play(move: Move) {
-  seen = @saved.value
-  save(seen, seen.after(move) else panic("the page only offers moves that are allowed"))
+  save(@saved.value.after(move) else panic("the page only offers moves that are allowed"))
 }
 
 // The move is dropped if another tab has changed the game since this one last heard.
-fn save(seen: Journal, next: Journal) {
-  @saved.change(journal => {
-    if journal == seen { journal = next }
-  })
-}
+fn save(next: Journal) { @saved.change(journal => journal.move_on_to(next)) }
 
 task play_opponent {
   run while @is_opponents_turn
@@ -59,5 +54,5 @@ task play_opponent {
 
   // If a worker can't be loaded, it's better to hold up the page for a moment than never to move.
   next = await worker.run(() => seen.after_opponent(whim)) else seen.after_opponent(whim)
-  save(seen, next)
+  save(next)
 }

@@ -77,10 +77,21 @@ test "an opponent's saved call is shown with its verdict, and is set aside witho
   tab.store(:local, "game", called_by_jackrabbit)
   tab.reload()
   expect text_of(tab, ".headline") == "Your last seed"
-  expect text_of(tab, ".news").ends_with("3,280 pairs of seeds you could bury, and 19 would win or tie.")
+  expect text_of(tab, ".news")
+    .ends_with("3,280 pairs of seeds you could bury, and 19 would win or tie.")
 
   (untested, _) = called_by_jackrabbit.cut_text(`,"verdict"`)
   tab.store(:local, "game", untested.replace("jackrabbit", "tortoise") + `}`)
   tab.reload()
   expect text_of(tab, ".headline") == "Your turn" and tab.is_visible("bursts in 16 seeds")
+}
+
+test "a tab that's behind can't undo a call, by your move or by the opponent's" {
+  seeds = each(6, 7)
+  tab = open_game(caught_napping()[..seeds], opponent: :jackrabbit)
+  tab.store(:local, "game", called_by_jackrabbit, is_heard: false)
+  click_plot(tab, "G6")
+  wait(1s)
+  expect tab.stored(:local, "game") == called_by_jackrabbit
+  expect text_of(tab, ".headline") == "Your last seed"
 }

@@ -29,11 +29,13 @@ pub fn sown(take ground: Garden, marigold: [Planting], violet: [Planting] = []) 
 pub data SavedGame { setup: Setup, moves: List<Move>, verdict: Verdict? = none }
 pub SavedGame is Json
 
-// As the first release saved it. The jackrabbit has gambled, and you've buried one of your two seeds.
-pub const called_by_jackrabbit = `{"setup":{"desert_number":1,"opponent":"jackrabbit","first":"marigold"},"moves":[`
-  + `{"plant":{"seed":"ironwood","plot":14}},{"plant":{"seed":"poppy","plot":23}},`
-  + `{"plant":{"seed":"ironwood","plot":19}},{"plant":{"seed":"poppy","plot":27}},`
-  + `{"plant":{"seed":"ironwood","plot":42}},{"plant":{"seed":"poppy","plot":41}},`
-  + `{"plant":{"seed":"lily","plot":0}},"call",{"plant":{"seed":"poppy","plot":4}}],`
-  + `"verdict":{"tested":3280,"upsets":19,"strongest":`
-  + `{"first":{"seed":"poppy","plot":22},"second":{"seed":"poppy","plot":35},"lead":-7}}}`
+// As the first release saved it. The jackrabbit has gambled, and you've buried one of your two
+// seeds.
+pub const called_by_jackrabbit =
+  `{"setup":{"desert_number":1,"opponent":"jackrabbit","first":"marigold"},"moves":[`
+    + `{"plant":{"seed":"ironwood","plot":14}},{"plant":{"seed":"poppy","plot":23}},`
+    + `{"plant":{"seed":"ironwood","plot":19}},{"plant":{"seed":"poppy","plot":27}},`
+    + `{"plant":{"seed":"ironwood","plot":42}},{"plant":{"seed":"poppy","plot":41}},`
+    + `{"plant":{"seed":"lily","plot":0}},"call",{"plant":{"seed":"poppy","plot":4}}],`
+    + `"verdict":{"tested":3280,"upsets":19,"strongest":`
+    + `{"first":{"seed":"poppy","plot":22},"second":{"seed":"poppy","plot":35},"lead":-7}}}`

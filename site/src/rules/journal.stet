@@ -20,6 +20,12 @@ pub type Journal {
 } where replay(setup, moves) is not none
   // This is proved of every journal that the page makes, and tested on each one that it loads.
   claim fits_the_call(@setup, @moves, @verdict)
+  // No seed or call is ever taken back, and a game that has had its shower stays as it is.
+  claim every method {
+    @setup == old @setup
+      and (old @moves).is_prefix_of(@moves)
+      and if old @game().has_rained() { self == old self }
+  }
 
 pub Journal is Json
 
@@ -48,7 +54,7 @@ pub fn Journal.is_opponents_turn(self) -> Bool {
 }
 
 // It's the same game, one allowed move later.
-pub spec fn Journal.follows(self, earlier: Journal) -> Bool {
+fn Journal.follows(self, earlier: Journal) -> Bool {
   move = @moves.last() else return false
   @setup == earlier.setup and @moves == earlier.moves + [move] and earlier.game().allows(move)
 }
@@ -73,6 +79,13 @@ pub fn Journal.after_opponent(self, whim: Int) -> Journal {
     :plant(planting) => Journal { ..self, moves: @moves + [Move.plant(planting)] }
     :call(verdict) => Journal { ..self, moves: @moves + [Move.call], verdict }
   }
+}
+
+// A move that was worked out for some other position is dropped.
+pub fn Journal.move_on_to(edit self, next: Journal) {
+  claim self == if next.follows(old self) { next } else { old self }
+
+  if next.follows(self) { self = next }
 }
 
 fn Setup.start(self) -> Game { Game(desert(@desert_number), @first) }
