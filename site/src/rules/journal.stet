@@ -1,12 +1,12 @@
 // A game as it's saved: how it was set up, and the moves so far.
 import json { Json }
-import ./bloom { bloom, bloom_ignores_owners }
+import ./bloom { bloom, bloom_ignores_owners, final_score }
 import ./desert { desert }
 import ./game { Game, Move }
 import ./garden { Garden, Gardener, Planting }
 import ./opponent { Opponent, decide }
 import ./plots { Plot }
-import ./replies { Verdict, test_call }
+import ./replies { Verdict, can_reply, lead_after, test_call }
 
 // An opponent always plays violet. With none, two people share the page.
 pub data Setup { desert_number: Int, opponent: Opponent?, first: Gardener }
@@ -43,6 +43,8 @@ fn fits_the_call(setup: Setup, moves: [Move], verdict: Verdict?) -> Bool {
 pub fn Journal.new(setup: Setup) -> Journal { Journal { setup } }
 
 pub fn Journal.game(self) -> Game {
+  claim never panics
+  claim @setup.start() returns _ and played(@setup.start(), @moves) == result
   claim is_sown_by(@moves, desert(@setup.desert_number), result.garden)
 
   replay(@setup, @moves) else panic("a journal has only moves that were allowed")
@@ -92,7 +94,7 @@ fn Setup.start(self) -> Game { Game(desert(@desert_number), @first) }
 
 fn replay(setup: Setup, moves: [Move]) -> Game? {
   claim never panics
-  claim result == played(setup.start(), moves)
+  claim setup.start() returns _ and result == played(setup.start(), moves)
   claim if result is some(game) { is_sown_by(moves, desert(setup.desert_number), game.garden) }
 
   var game = setup.start()
@@ -149,4 +151,67 @@ pub proof fn same_seeds_bloom_alike(one: Journal, other: Journal) {
   }
 
   bloom_ignores_owners(first, second)
+}
+
+// This is the verdict as the page shows it, beside the game as it now stands.
+pub proof fn a_verdict_comes_true(journal: Journal) {
+  spec game = journal.game()
+
+  // There's a verdict just when the shower was called by the opponent.
+  claim (journal.verdict is not none)
+    == (journal.setup.opponent is not none and game.caller == :violet)
+
+  // Whatever you then bury, the game ends no worse for the opponent than the verdict said.
+  claim if game.has_rained() and journal.verdict is some(verdict) {
+    final_score(game.garden).lead_of(:violet) >= verdict.strongest.lead
+  }
+
+  // The tortoise wins every game that it calls.
+  claim if game.has_rained() and journal.setup.opponent == :tortoise and game.caller == :violet {
+    final_score(game.garden).lead_of(:violet) > 0
+  }
+
+  prove played(journal.setup.start(), journal.moves) == game
+  prove journal.setup.start().caller is none
+  prove (game.caller is none) == not journal.moves.has(:call)
+  if journal.moves.find(:call) is some(at) {
+    after_the_call(journal.setup.start(), journal.moves, at)
+    prove played(journal.setup.start(), journal.moves[..at])
+      == replay(journal.setup, journal.moves[..at])
+    if replay(journal.setup, journal.moves[..at]) is some(before) {
+      prove is_answered_by(before, journal.moves[at + 1..], game)
+      if journal.verdict is some(verdict)
+          and journal.moves[at + 1..] is [:plant(first), :plant(second)] {
+        prove verdict == test_call(before.garden, :violet)
+        prove lead_after(before.garden, :violet, first, second) >= verdict.strongest.lead
+        prove lead_after(before.garden, :violet, first, second)
+          == final_score(game.garden).lead_of(:violet)
+      }
+    }
+  }
+}
+
+// A game is the one in which the shower was called, with the rival's seeds since then.
+proof fn after_the_call(start: Game, moves: [Move], at: Int) {
+  require 0 <= at < moves.size, moves[at] == :call
+  claim if played(start, moves) is some(game) {
+    played(start, moves[..at]) is some(before) and is_answered_by(before, moves[at + 1..], game)
+  }
+
+  if at < moves.size - 1 { after_the_call(start, moves[..moves.size - 1], at) }
+}
+
+spec fn is_answered_by(before: Game, answer: [Move], game: Game) -> Bool {
+  rival = before.turn.rival()
+  game.caller == before.turn
+    and game.turn == rival
+    and game.seeds_to_go() == 2 - answer.size
+    and match answer {
+      [] => game.garden == before.garden
+      [:plant(first)] =>
+        before.garden.allows(rival, first) and game.garden == before.garden.after(rival, first)
+      [:plant(first), :plant(second)] => can_reply(before.garden, before.turn, first, second)
+        and game.garden == before.garden.after(rival, first).after(rival, second)
+      else => false
+    }
 }
