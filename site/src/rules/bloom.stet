@@ -124,10 +124,11 @@ pub fn Score.of(self, gardener: Gardener) -> Int {
 }
 
 // It's negative for the gardener who's behind.
-pub inline fn Score.lead_of(self, gardener: Gardener) -> Int {
-  claim result == if gardener == :marigold { @marigold - @violet } else { @violet - @marigold }
+pub fn Score.lead_of(self, gardener: Gardener) -> Int { @of(gardener) - @of(gardener.rival()) }
 
-  @of(gardener) - @of(gardener.rival())
+claim every marigold: Size, violet: Size {
+  total = Score { marigold, violet }
+  total.lead_of(:marigold) == marigold - violet and total.lead_of(:violet) == violet - marigold
 }
 
 // Each drop scores for whoever buried the plant that drank it, by README.md's figures.
