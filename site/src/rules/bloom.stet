@@ -64,8 +64,6 @@ pub fn bloom_after(rain: Rain, garden: Garden) -> List<Sip> {
       water[plot] + drunk_from(sips, plot) == garden.beds[plot].soil.holds(rain)
     }
 
-    invariant every sip in sips { garden.beds[sip.plant].plant is not none }
-
     today = serve(reaches_on(day, garden, yesterday, trees), edit water)
     if day == ironwood_wakes { trees = today.map(sip => sip.plant) }
     sips.extend(today)
@@ -191,8 +189,6 @@ pub spec fn are_sown_alike(one: Garden, other: Garden) -> Bool {
 pub proof fn bloom_ignores_owners(one: Garden, other: Garden) {
   require are_sown_alike(one, other)
   claim bloom(one) == bloom(other)
-
-  prove one.seed_count() == other.seed_count()
 
   week_ignores_owners(rain_due(one.seed_count()), one, other)
 }

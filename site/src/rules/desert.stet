@@ -51,8 +51,6 @@ fn wash_course(edit rng: random.Rng) -> List<Plot> {
 fn sandy_plot(beds: [Bed], edit rng: random.Rng) -> Plot? {
   var sandy = List<Plot>()
   for plot in 0..plot_count {
-    invariant sandy.size <= plot
-
     if beds[plot].soil == :sand { sandy.push(plot) }
   }
 

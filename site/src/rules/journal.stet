@@ -171,22 +171,14 @@ pub proof fn a_verdict_comes_true(journal: Journal) {
     final_score(game.garden).lead_of(:violet) > 0
   }
 
-  prove played(journal.setup.start(), journal.moves) == game
-  prove journal.setup.start().caller is none
-  prove (game.caller is none) == not journal.moves.has(:call)
   if journal.moves.find(:call) is some(at) {
     after_the_call(journal.setup.start(), journal.moves, at)
-    prove played(journal.setup.start(), journal.moves[..at])
-      == replay(journal.setup, journal.moves[..at])
-    if replay(journal.setup, journal.moves[..at]) is some(before) {
-      prove is_answered_by(before, journal.moves[at + 1..], game)
-      if journal.verdict is some(verdict)
-          and journal.moves[at + 1..] is [:plant(first), :plant(second)] {
-        prove verdict == test_call(before.garden, :violet)
-        prove lead_after(before.garden, :violet, first, second) >= verdict.strongest.lead
-        prove lead_after(before.garden, :violet, first, second)
-          == final_score(game.garden).lead_of(:violet)
-      }
+    if replay(journal.setup, journal.moves[..at]) is some(before)
+        and journal.verdict is some(verdict)
+        and journal.moves[at + 1..] is [:plant(first), :plant(second)] {
+      // The two seeds that were buried are one of the pairs that were tested.
+      prove verdict == test_call(before.garden, :violet)
+      prove lead_after(before.garden, :violet, first, second) >= verdict.strongest.lead
     }
   }
 }

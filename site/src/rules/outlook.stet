@@ -56,7 +56,6 @@ fn play_out(game: Game, planting: Planting) -> Int {
   bury(edit future, planting)
   while not future.has_rained() {
     next = best_by(future, choice => promise(future, choice, :full_cloud))
-    prove future.allows(:plant(next))
     bury(edit future, next)
   }
 

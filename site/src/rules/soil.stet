@@ -25,9 +25,6 @@ pub fn serve(reaches: [Sip], edit water: List<Size>) -> List<Sip> {
       water[plot] - waiting[plot] == (old water)[plot] - drunk_from(reaches, plot)
     }
 
-    invariant served
-      == reaches[..at].filter(sip => drunk_from(reaches, sip.from) <= (old water)[sip.from])
-
     if waiting[sip.from] <= water[sip.from] {
       waiting[sip.from] -= 1
       water[sip.from] -= 1
