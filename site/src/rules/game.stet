@@ -77,6 +77,16 @@ pub fn Game.play(edit self, move: Move) {
       and @seeds_to_go() == 2
   }
 
+  // Until it rains, any seed that's left in the pouch can go in any plot with no rock or seed.
+  claim if move is :plant(Planting { seed, plot }) {
+    bed = (old @garden).beds[plot]
+    succeeds
+      == (old (@buried < @rains_at)
+        and bed.soil != :rock
+        and bed.plant is none
+        and (old @garden).left_in_pouch(old @turn, seed) > 0)
+  }
+
   // Each seed brings the shower one nearer, and the turn passes unless it has been called.
   claim if succeeds and move is :plant(planting) {
     @garden == (old @garden).after(old @turn, planting)

@@ -7,6 +7,8 @@ pub type Gardener = marigold | violet
 pub Gardener is Json
 
 pub fn Gardener.rival(self) -> Gardener {
+  claim result != self
+
   if self == :marigold { :violet } else { :marigold }
 }
 

@@ -75,6 +75,10 @@ pub fn Journal.after_opponent(self, whim: Int) -> Journal {
   require @is_opponents_turn()
   claim never panics
   claim result.follows(self)
+  claim @setup.opponent is some(opponent) and match decide(opponent, @game(), whim) {
+    :plant(planting) => result.moves.last() == Move.plant(planting)
+    :call(verdict) => result.moves.last() == Move.call and result.verdict == verdict
+  }
 
   rival = @setup.opponent else panic("it's the opponent's turn")
   match decide(rival, @game(), whim) {
