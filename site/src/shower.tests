@@ -1,6 +1,6 @@
 import test_tabs { BrowserTab, wait }
 import ./paint/layout { Point, center_of, flower_spot }
-import ./rules/helpers { lily, named, poppy }
+import ./rules/helpers { ironwood, lily, named, poppy }
 import ./steps {
   Paint, all_but_one, click_plot, color_at, open_game, paint_at, point_at_plot, start_shower,
   text_of,
@@ -81,6 +81,27 @@ test "the sixteenth seed bursts the cloud, in still pictures if motion isn't wan
   expect not is_stormy(tab)
   wait(14s)
   expect tab.is_visible("Day 7 of 7")
+}
+
+test "the week is drunk from the rain that fell" {
+  // The lily at F4 is on the wash, in the shade of E4. The poppies at G3 and G4 take four drops
+  // from its plot first, which is all of a soaking and leaves two of a downpour.
+  (count, story) = each(
+    (12, "F4 has given 4 of its 4 drops. Violet buried this ghost lily, which has scored 0."),
+    (16, "F4 has given 6 of its 6 drops. Violet buried this ghost lily, which has scored 10."),
+  )
+  seeds = [
+    ironwood("E4"), lily("F4"), poppy("G3"), poppy("G4"), lily("A1"), lily("A2"), lily("A3"),
+    lily("A4"), lily("A5"), ironwood("A6"), ironwood("B2"), ironwood("B3"), ironwood("B4"),
+    ironwood("B6"),
+  ]
+  tab = open_game(seeds[..count - 2])
+  tab.click("Call the shower")
+  tab.click("Let it rain")
+  for name in ["C1", "C8"] { click_plot(tab, name) }
+  tab.type("Day", "7")
+  point_at_plot(tab, "F4")
+  expect text_of(tab, ".caption") == story
 }
 
 fn flower_has(tab: BrowserTab, name: Str, paint: Paint) -> Bool {
