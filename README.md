@@ -36,30 +36,62 @@ The brief leaves these open, and they were decided this way:
 
 ## The rules it keeps
 
-These are proved of the code in site/src/rules, for calls that return.
+These are proved of the code in site/src/rules. The proofs trust Stet's libraries, and that memory
+doesn't run out.
 
-- **The shower happens once.** It can be called only once, and only after the opening. That buries
-  nothing and leaves the rival exactly two moves. Every seed brings the rain one nearer, and no move
-  is accepted after it. No seed is ever dug up. That there's always a seed to bury until it rains is
-  only tested.
-- **The same seeds in the same desert give the same bloom,** whatever their order and whoever called.
-- **Plants never drink more whole drops from a plot than its soil holds.** How much each soil holds,
-  which plant gets a drop and what it scores are only tested, against figures worked by hand. Who
-  drinks what is also compared with a second, plain version of the rules.
+- **The shower happens exactly once.** Until it rains there's always a seed to bury, and each one
+  brings the rain one nearer. No move is accepted after it, and no seed is ever dug up. It can be
+  called only once, and only after the opening. That buries nothing, and leaves the rival exactly two
+  moves. An opponent always comes up with an allowed move, and never panics or hangs.
+- **The same seeds in the same plots of a desert give the same bloom,** whatever their order, whoever
+  buried each and whoever called. Each drop scores as in the table above, for the plant's owner.
+- **Plants never drink more whole drops from a plot than its soil holds.** The number of seeds decides
+  the rain, which leaves just the drops given above. Of the plants that reach for a plot on a day, all
+  drink if it has a drop for each, and otherwise none.
 - **Before it calls, an opponent tests both of your remaining moves.** No two allowed seeds, in either
-  order, do better for you than the strongest reply that it found. The Tortoise never calls a shower
-  that it could lose or tie. The counts of replies, when the other two gamble, and that any of them
-  does call when it should are only tested.
+  order, do better for you than the strongest reply that it found. That reply can really be played,
+  and ends as it says. Its counts of your pairs, and of those that would win or tie, are exact.
+- **Each opponent calls just when it should.** All three call a sure win. The Jackrabbit also calls if
+  at most 8% of your pairs would win or tie, and the Coyote at 15% if it guesses that planting on
+  would lose. The Tortoise wins every game that it calls.
+- **An opponent's call stays with its test.** A game has a verdict just when the opponent has called.
+  It's the true one, and within that opponent's risk. A person's move is refused on the opponent's turn.
 
-Everything about the page itself is only tested: its input, its saving, the figures and colors that
-it shows, and that neither a reload nor a replay shows the rain twice. The look of the flowers and
-the scenery was checked by eye.
+These are claimed in site/src/app.stet, of every handler and task. They trust Stet's experimental
+model of a page.
+
+- Nothing is saved except by a move, a new game or the Forecasts switch, and only the New game dialog
+  and the final score's view can start a game.
+- A person's call is made only after they've said yes in a dialog.
+
+These are checked at run time.
+
+- **When a saved game is loaded,** its moves are replayed and an opponent's call is tested again, which
+  takes about a tenth of a second. It's set aside if it breaks a rule, or its verdict is missing,
+  untrue or too risky. That doesn't ask whether the opponent would have chosen those seeds, or whether
+  a Coyote that gambled was behind.
+- **When a move is saved,** it's dropped unless it adds one allowed move to the newest saved game. It's
+  proved that this check lets nothing be taken back, and leaves a finished game alone. That
+  `session.save` makes the check is only tested. Browsers don't lock this storage, so if two tabs move
+  within a few milliseconds, one move can be lost.
+
+These are only tested.
+
+- Which plots each plant reaches for on each day, and that the bloom has all seven days' drops. That's
+  compared with figures worked by hand, and with a second, plain version of the rules.
+- How well the opponents plant, and their guess at how planting on would end.
+- The rest of the page: its input, that the opponent is asked to move, the figures and colors that it
+  shows, and that neither a reload nor a replay shows the rain twice. The look of the flowers and the
+  scenery was checked by eye.
 
 ## The code
 
 - site/src/rules has the game, the bloom and the opponents, with no vars or views.
 - site/src/paint draws on the canvas, from plain values.
 - site/src has the page's state and views. Start at app.stet and session.stet.
+
+A saved verdict is checked by today's rules. So a change to the bloom or the scoring can set aside
+saved games in which an opponent has called, and `stet check` stops to ask about that.
 
 It uses Stet's look, icons, dialog, toasts, shortcuts and data table. It leaves out tooltips, which
 attach to elements, since a plot is only paint on a canvas. The line under the board does that job.
