@@ -122,11 +122,12 @@ pub fn Score.of(self, gardener: Gardener) -> Int {
 }
 
 // It's negative for the gardener who's behind.
-pub fn Score.lead_of(self, gardener: Gardener) -> Int { @of(gardener) - @of(gardener.rival()) }
+pub fn Score.lead_of(self, gardener: Gardener) -> Int {
+  require @marigold >= 0 and @violet >= 0
+  claim never panics
+  claim result == if gardener == :marigold { @marigold - @violet } else { @violet - @marigold }
 
-claim every marigold: Size, violet: Size {
-  total = Score { marigold, violet }
-  total.lead_of(:marigold) == marigold - violet and total.lead_of(:violet) == violet - marigold
+  @of(gardener) - @of(gardener.rival())
 }
 
 // Each drop scores for whoever buried the plant that drank it, by README.md's figures.
