@@ -42,6 +42,14 @@ test "the forecast counts the rival's two last seeds toward the cloud" {
     == "bursts in 6 seeds | won’t fall | if called soon | if nobody calls"
 }
 
+test "the tenth seed isn't tried in a sprinkle, which can't fall once it's buried" {
+  tab = open_game(poppy_rush() + [lily("A1"), lily("A2"), lily("A3")])
+  point_at_plot(tab, "A6")
+  expect text_of(tab, ".caption")
+    == "A6 is sand, and holds 2 drops after a soaking. Poppy here: Marigold +0, Violet +6."
+  expect text_of(tab, ".forecast :disabled small") == "only if called now"
+}
+
 test "once the shower is called, the board shows only the rain that's coming" {
   tab = open_game(poppy_rush() + [lily("A1"), lily("A2"), lily("A3")])
   pick(tab, "Downpour")
