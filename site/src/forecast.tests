@@ -1,8 +1,12 @@
 import test_tabs { BrowserTab, TestColor }
 import ./paint/layout { center_of, drop_spot }
+import ./rules/desert { desert }
+import ./rules/game { Game, Move }
 import ./rules/helpers { ironwood, lily, named, poppy }
+import ./rules/plots { plot_name }
 import ./steps {
-  Paint, click_plot, color_at, open_game, paint_at, pick, point_at_plot, poppy_rush, text_of,
+  Paint, all_but_one, click_plot, color_at, open_game, paint_at, pick, point_at_plot, poppy_rush,
+  text_of,
 }
 
 with test_tabs
@@ -48,6 +52,46 @@ test "the tenth seed isn't tried in a sprinkle, which can't fall once it's burie
   expect text_of(tab, ".caption")
     == "A6 is sand, and holds 2 drops after a soaking. Poppy here: Marigold +0, Violet +6."
   expect text_of(tab, ".forecast :disabled small") == "only if called now"
+}
+
+// The rain at the end of each way to play on, with a call at any turn or at none.
+fn rains_ahead(game: Game) -> List<Rain> {
+  if game.has_rained() { return [rain_for(game.buried)] }
+  moves = [Move.call, Move.plant(game.garden.choices(game.turn)[0])]
+  moves.filter(move => game.allows(move)).flat_map(move => {
+    var next = copy game
+    next.play(move)
+    rains_ahead(next)
+  })
+}
+
+fn expect_rains_of(game: Game, tab: BrowserTab) {
+  possible = Rain.all.filter(kind => rains_ahead(game).has(kind))
+  expect text_of(tab, ".forecast :enabled b") == possible.map(kind => kind.title).join(" | ")
+  expect text_of(tab, ".caption").contains("after a {possible[0].name}.")
+}
+
+test "on every turn, the rains on offer are those that can fall on the seeds that are shown" {
+  set_time_limit(120s)
+  calls_at = each(9, 13, 16)
+  tab = open_game([])
+  var game = Game(desert(1), :marigold)
+  for planting in all_but_one() {
+    if game.has_rained() { break }
+    if game.buried == calls_at {
+      tab.click("Call the shower")
+      tab.click("Let it rain")
+      game.play(:call)
+    }
+
+    tab.hover("How to play")
+    expect_rains_of(game, tab)
+    pick(tab, planting.seed.title)
+    point_at_plot(tab, plot_name(planting.plot))
+    game.play(:plant(planting))
+    expect_rains_of(game, tab)
+    click_plot(tab, plot_name(planting.plot))
+  }
 }
 
 test "once the shower is called, the board shows only the rain that's coming" {
