@@ -12,8 +12,14 @@ pub live is_on = @setting.value
 
 var picked: Rain? = none
 
-// This is the rain that has been called, or else the one that a call now would bring.
-live soonest = rain_for(min(session.current.buried + 2, session.current.rains_at))
+// A seed that's held over the board swells the cloud too. It counts even over a rock or another
+// seed, so that the drops don't flicker as it passes them.
+live soonest = soonest_after(if session.can_play and hand.cursor is not none { 1 } else { 0 })
+
+// The rain that has been called, or else the one that a call would bring after this many seeds.
+fn soonest_after(seeds: Int) -> Rain {
+  rain_for(min(session.current.buried + seeds + 2, session.current.rains_at))
+}
 
 // The board shows the drops of this rain.
 pub live rain = if @picked is some(chosen) and can_fall(chosen) { chosen } else { @soonest }
@@ -71,7 +77,10 @@ pub view Forecast() {
 }
 
 fn when_it_falls(kind: Rain) -> Text {
-  if not can_fall(kind) { return "won’t fall" }
+  if not can_fall(kind) {
+    return if kind == soonest_after(0) { "only if called now" } else { "won’t fall" }
+  }
+
   if session.current.caller is not none { return "on its way" }
   if kind == :downpour {
     return if kind == @soonest { "called or not" } else { "if nobody calls" }

@@ -48,9 +48,12 @@ test "the forecast counts the rival's two last seeds toward the cloud" {
 
 test "the tenth seed isn't tried in a sprinkle, which can't fall once it's buried" {
   tab = open_game(poppy_rush() + [lily("A1"), lily("A2"), lily("A3")])
+
+  // The poppy drinks 6 drops. But a soaking wakes violet's ironwood at C7, which then loses B6, A5
+  // and A6, at 2 points each.
   point_at_plot(tab, "A6")
   expect text_of(tab, ".caption")
-    == "A6 is sand, and holds 2 drops after a soaking. Poppy here: Marigold +0, Violet +6."
+    == "A6 is sand, and holds 2 drops after a soaking. Poppy here: Marigold +0, Violet +0."
   expect text_of(tab, ".forecast :disabled small") == "only if called now"
 }
 

@@ -40,7 +40,9 @@ pub view Guide(on.close) {
     </p>
     <details>
       <summary>"Keys"</summary>
-      <p>"On the board, the arrow keys choose a plot and Enter buries a seed."</p>
+      <p>
+        "On the board, the arrow keys choose a plot, Enter buries a seed and Escape puts it away."
+      </p>
       <shortcuts.Sheet commands={keys.commands}/>
     </details>
     <footer><button class="primary" on.click={on.close()}>"Back to the desert"</button></footer>
