@@ -1,9 +1,9 @@
-import test_tabs { BrowserTab, wait }
+import test_tabs { BrowserTab, css, wait }
 import ./paint/layout { Point, center_of, flower_spot }
 import ./rules/helpers { ironwood, lily, named, poppy }
 import ./steps {
-  Paint, all_but_one, click_plot, color_at, open_game, paint_at, point_at_plot, start_shower,
-  text_of,
+  Paint, all_but_one, click_plot, color_at, open_game, paint_at, point_at_plot, poppy_rush,
+  start_shower, text_of,
 }
 
 with test_tabs
@@ -29,6 +29,22 @@ test "the storm comes, and then the days pass by themselves" {
   tab.click("Play the days")
   wait(12s)
   expect text_of(tab, ".headline") == "Marigold wins by 10"
+}
+
+test "a shower that's called from the foot of a phone's page is seen" {
+  tab = open_game(poppy_rush(), opponent: :jackrabbit, is_phone: true)
+  tab.resize(320, 500)
+  tab.tap("Call the shower")
+  tab.tap("Let it rain")
+  wait(3s)
+  expect text_of(tab, ".headline") == "The one shower"
+  expect tab.bounding_box(css("#board")).y >= 0.0
+}
+
+test "the bloom doesn't make a phone's page scroll sideways" {
+  tab = start_shower()
+  tab.resize(390, 664)
+  expect not tab.overflows_horizontally(css("html"))
 }
 
 test "each day has its own score and story" {
