@@ -1,4 +1,4 @@
-import test_tabs { open_tab }
+import test_tabs { css, open_tab, wait }
 import ./steps { click_plot, open_game, poppy_rush, text_of }
 
 with test_tabs
@@ -23,6 +23,23 @@ test "the shortcuts pick a seed, and call the shower only after the opening" {
     "You give up this move. Violet buries two last seeds, and then a sprinkle falls."
   )
   tab.click("Let it rain")
+}
+
+test "in a window of any shape, the page fits across and all of the board shows in the rain" {
+  set_time_limit(120s)
+  (width, height) = each((320, 500), (390, 664), (844, 340), (800, 600), (932, 380), (1366, 800))
+  tab = open_game(poppy_rush(), opponent: :jackrabbit)
+  tab.set_reduced_motion(each(false, true))
+  tab.resize(width, height)
+  expect not tab.overflows_horizontally(css("html"))
+  tab.click("Call the shower")
+  tab.click("Let it rain")
+  wait(2s)
+  expect text_of(tab, ".headline") == "The one shower"
+  seen = tab.bounding_box(css("#board"))
+  expect seen.y >= 0.0 and seen.y + seen.height <= F64(height)
+  tab.type("Day", "7")
+  expect not tab.overflows_horizontally(css("html"))
 }
 
 test "nothing panics under random use" {
