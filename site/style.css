@@ -29,8 +29,10 @@ h1 { margin: 0 auto 0 0; font-size: 1.7rem; font-style: italic; font-weight: 500
 
 #board {
   display: block;
-  width: 100%;
+  width: min(100%, (100svh - 1rem) * 1000 / 810);
   height: auto;
+  margin-inline: auto;
+  scroll-margin: 0.5rem;
   aspect-ratio: 1000 / 810;
   border-radius: 14px;
   touch-action: manipulation;
@@ -138,7 +140,8 @@ dialog h3 { margin-top: 1rem; font-size: 1.15rem }
 .kinds p { margin: 0 }
 
 @media (max-width: 56rem) {
-  main { grid-template-columns: minmax(0, 1fr); padding: 0.5rem }
+  /* The table of points reaches 10px past each side of its column. */
+  main { grid-template-columns: minmax(0, 1fr); padding: 0.5rem 0.75rem }
   main > header > label { margin-inline-end: auto }
   h1 { flex-basis: 100% }
   .caption { min-height: 3lh }

@@ -79,6 +79,13 @@ pub view Board() {
     }
   }
 
+  // On a small screen the Call button is far below the board, and the rain is shown only once.
+  task look_up_at_the_rain {
+    run while shower.is_on and not shower.is_settled
+
+    Window.scroll_into_view("board")
+  }
+
   <canvas
     id="board"
     width={(layout.width * @pixels_per_unit).round()}
