@@ -1,4 +1,4 @@
-import test_tabs { open_tab, wait }
+import test_tabs { open_blank_tab, open_tab, wait }
 import ./rules/helpers { called_by_jackrabbit, ironwood, lily, poppy }
 import ./steps { caught_napping, click_plot, open_game, pick, poppy_rush, text_of }
 
@@ -23,6 +23,19 @@ test "with the game open in two tabs, the opponent still moves once" {
   wait(3s)
   for either in [tab, other] { expect either.is_visible("Calling opens in 4 seeds") }
   expect text_of(tab, ".news") == text_of(other, ".news")
+}
+
+test "the opponent's seed stays put if two tabs save its move in the same instant" {
+  // Neither hears the other in time, which a second browser stands in for.
+  tab = open_game([poppy("D5")], opponent: :jackrabbit)
+  other = open_blank_tab(browser: "unheard")
+  other.store(:local, "game", tab.stored(:local, "game"))
+  other.visit("/")
+  wait(2s)
+  landed = text_of(tab, ".news")
+  expect landed.starts_with("Jackrabbit buried")
+  tab.store(:local, "game", other.stored(:local, "game"))
+  expect text_of(tab, ".news") == landed
 }
 
 test "a call can be thought better of, and once made gives the rival two seeds" {
