@@ -49,10 +49,9 @@ task play_opponent {
   restart on @saved.value
 
   seen = @saved.value
-  whim = Random.below(1_000_000)
   await sleep(opponent_pause)
 
   // If a worker can't be loaded, it's better to hold up the page for a moment than never to move.
-  next = await worker.run(() => seen.after_opponent(whim)) else seen.after_opponent(whim)
+  next = await worker.run(() => seen.after_opponent()) else seen.after_opponent()
   save(next)
 }

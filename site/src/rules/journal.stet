@@ -71,21 +71,24 @@ pub fn Journal.after(self, move: Move) -> Journal? {
 }
 
 // The opponent's move. It's decided here, so that a call can't be parted from its test.
-pub fn Journal.after_opponent(self, whim: Int) -> Journal {
+pub fn Journal.after_opponent(self) -> Journal {
   require @is_opponents_turn()
   claim never panics
   claim result.follows(self)
-  claim @setup.opponent is some(opponent) and match decide(opponent, @game(), whim) {
+  claim @setup.opponent is some(opponent) and match decide(opponent, @game(), @whim()) {
     :plant(planting) => result.moves.last() == Move.plant(planting)
     :call(verdict) => result.moves.last() == Move.call and result.verdict == verdict
   }
 
   rival = @setup.opponent else panic("it's the opponent's turn")
-  match decide(rival, @game(), whim) {
+  match decide(rival, @game(), @whim()) {
     :plant(planting) => Journal { ..self, moves: @moves + [Move.plant(planting)] }
     :call(verdict) => Journal { ..self, moves: @moves + [Move.call], verdict }
   }
 }
+
+// It comes from the journal alone, so two tabs that race to save the opponent's move save the same.
+fn Journal.whim(self) -> Int { @setup.desert_number *% 100 +% @moves.size }
 
 // A move that was worked out for some other position is dropped.
 pub fn Journal.move_on_to(edit self, next: Journal) {

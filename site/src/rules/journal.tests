@@ -76,5 +76,5 @@ test "a person can't break a rule, or move for the opponent" {
   expect fresh.after(:call) is none
   planted = fresh.after(:plant(poppy("D5"))) else panic("D5 is bare")
   expect planted.game().allows(:plant(poppy("A1"))) and planted.after(:plant(poppy("A1"))) is none
-  expect planted.after_opponent(1).game().turn == :marigold
+  expect planted.after_opponent().game().turn == :marigold
 }
