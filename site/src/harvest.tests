@@ -1,4 +1,5 @@
 import test_tabs { wait }
+import ./rules/helpers { called_by_jackrabbit }
 import ./steps { caught_napping, click_plot, open_game, start_shower, text_of }
 
 with test_tabs
@@ -12,6 +13,15 @@ test "the table splits the score so far by plant" {
   expect text_of(tab, "tbody td") == "Poppy | 5 | 14 | Ghost lily | 0 | 15 | Ironwood | 34 | 0"
   tab.click("Play again in a new desert")
   expect text_of(tab, ".headline") == "Violet’s turn"
+}
+
+test "playing again in a tab that slept doesn't erase the game that was begun meanwhile" {
+  tab = start_shower()
+  tab.type("Day", "7")
+  tab.store(:local, "game", called_by_jackrabbit, is_heard: false)
+  tab.click("Play again in a new desert")
+  expect text_of(tab, ".headline") == "Your last seed"
+  expect tab.is_visible("This game is under way in another tab. To end it, choose New game.")
 }
 
 test "a reply that was missed is shown afterward" {
