@@ -1,6 +1,6 @@
 import test_tabs { open_blank_tab, open_tab, wait }
 import ./rules/helpers { called_by_jackrabbit, ironwood, lily, poppy }
-import ./steps { caught_napping, click_plot, open_game, pick, poppy_rush, text_of }
+import ./steps { caught_napping, click_plot, open_game, pick, poppy_rush, start_shower, text_of }
 
 with test_tabs
 
@@ -107,4 +107,34 @@ test "a tab that's behind can't undo a call, by your move or by the opponent's" 
   wait(1s)
   expect tab.stored(:local, "game") == called_by_jackrabbit
   expect text_of(tab, ".headline") == "Your last seed"
+}
+
+test "whatever a tab that's behind shows, it ends a game only after showing it and warning you" {
+  tab = match each(0..3) {
+    0 => open_game([])
+    1 => open_game(poppy_rush())
+    else => start_shower()
+  }
+
+  tab.store(:local, "game", called_by_jackrabbit, is_heard: false)
+  tab.click("New game")
+  tab.click("Start")
+  expect tab.stored(:local, "game") == called_by_jackrabbit
+  expect text_of(tab, ".headline") == "Your last seed"
+  tab.click("New game")
+  expect tab.is_visible("This ends the game that you’re playing.")
+  tab.click("Start")
+  expect tab.is_visible("bursts in 16 seeds")
+}
+
+test "a game can be begun and played while nothing can be saved" {
+  tab = open_game([])
+  tab.set_storage_full(true)
+  click_plot(tab, "D5")
+  tab.click("New game")
+  pick(tab, "Coyote")
+  tab.click("I plant first")
+  tab.click("Start")
+  wait(1s)
+  expect text_of(tab, ".news").starts_with("Coyote buried") and tab.is_visible("bursts in 15 seeds")
 }
