@@ -41,7 +41,7 @@ pub view NewGame(on.close) {
         <input type="checkbox" checked={edit @goes_first}/>
         if @rival is none { "Marigold plants first" } else { "I plant first" }
       </label>
-      if not session.moves.is_empty() and not session.current.has_rained() {
+      if session.is_under_way {
         <p class="muted">"This ends the game that you’re playing."</p>
       }
       <footer>

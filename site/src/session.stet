@@ -1,9 +1,10 @@
 // The game that's being played. It's saved in the browser after every move.
 import storage
 import worker
+import widgets/toasts
 import ./rules/game { Move }
 import ./rules/garden { Gardener }
-import ./rules/journal { Journal, Setup }
+import ./rules/journal { Journal, Setup, start_over }
 import ./rules/opponent { Opponent }
 import ./rules/replies { Verdict }
 
@@ -18,6 +19,7 @@ pub live setup = @saved.value.setup
 pub live moves = @saved.value.moves
 pub live opponent_verdict = @saved.value.verdict
 pub live current = @saved.value.game()
+pub live is_under_way = @saved.value.is_under_way()
 
 // The gardener whose pouch and chances the page shows.
 pub live player: Gardener = if @setup.opponent is none { @current.turn } else { :marigold }
@@ -34,7 +36,11 @@ pub fn name_of(gardener: Gardener) -> Text {
 }
 
 pub fn start(rival: Opponent?, first: Gardener) {
-  @saved.set(Journal(Setup { desert_number: Random.below(1_000_000), opponent: rival, first }))
+  seen = @saved.value
+  fresh = Setup { desert_number: Random.below(1_000_000), opponent: rival, first }
+  if not @saved.change(newest => start_over(edit newest, seen, fresh)) {
+    toasts.show("This game is under way in another tab. To end it, choose New game.")
+  }
 }
 
 pub fn play(move: Move) {

@@ -97,6 +97,19 @@ pub fn Journal.move_on_to(edit self, next: Journal) {
   if next.follows(self) { self = next }
 }
 
+pub fn Journal.is_under_way(self) -> Bool { not @moves.is_empty() and not @game().has_rained() }
+
+// `seen` is the game that the player was looking at. Returns whether the new one was begun.
+pub fn start_over(edit saved: Journal, seen: Journal, setup: Setup) -> Bool {
+  // It's refused just when it would end a game with moves that the player hasn't seen.
+  claim result == old (saved == seen or saved.moves.is_empty() or saved.game().has_rained())
+  claim if result { saved.setup == setup and saved.moves.is_empty() } else { saved == old saved }
+
+  if saved.is_under_way() and saved != seen { return false }
+  saved = Journal(setup)
+  true
+}
+
 fn Setup.start(self) -> Game { Game(desert(@desert_number), @first) }
 
 fn replay(setup: Setup, moves: [Move]) -> Game? {
