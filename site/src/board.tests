@@ -72,6 +72,16 @@ test "on a phone, the first tap on a plot tries the seed and the second buries i
   expect text_of(tab, ".news") == "Marigold buried a poppy at A1."
 }
 
+test "the first tap of a new game only tries a seed, even where the last game was last tapped" {
+  tab = open_game([], is_phone: true)
+  for _ in 0..2 { tap_plot(tab, "D5") }
+  tab.tap("New game")
+  tab.tap("Start")
+  tap_plot(tab, "D5")
+  expect text_of(tab, ".headline") == "Marigold’s turn"
+  expect tab.has_text(css(".caption"), "Tap it again to bury.")
+}
+
 test "a seed can be buried with the keys" {
   tab = open_game([])
   for key in ["enter", "right", "right", "up", "enter"] { tab.press_in(css("#board"), key) }
