@@ -1,4 +1,4 @@
-import test_tabs { wait }
+import test_tabs { css, wait }
 import ./rules/plots { plot_count, plot_name }
 import ./steps { click_plot, open_game, pick, poppy_rush, start_shower, text_of }
 
@@ -25,6 +25,25 @@ test "a move that the opponent was thinking of doesn't land in the next game" {
   tab.click("Start")
   wait(2s)
   expect tab.is_visible("bursts in 16 seeds")
+}
+
+test "a new game keeps nothing of the last, so it looks just as it does after a reload" {
+  has_rained = each(false, true)
+  tab = if has_rained { start_shower() } else { open_game(poppy_rush()) }
+  for key in ["2", "right"] { tab.press_in(css("#board"), key) }
+  if has_rained {
+    tab.press_in("Day", "end")
+    tab.press_in("Play again in a new desert", "enter")
+  } else {
+    pick(tab, "Downpour")
+    tab.click("New game")
+    tab.click("Start")
+  }
+
+  expect tab.is_visible("bursts in 16 seeds")
+  begun = tab.screen()
+  tab.reload()
+  expect begun == tab.screen()
 }
 
 test "a game that's begun during a bloom can be played through to a shower of its own" {
