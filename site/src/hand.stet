@@ -7,6 +7,13 @@ import ./session
 var picked = Seed.poppy
 pub var cursor: Plot? = none
 
+task start_afresh_in_new_game {
+  restart on session.setup
+
+  @picked = :poppy
+  @cursor = none
+}
+
 // Once the kind that was picked runs out, the hand holds the first kind that's left.
 pub live seed = if left(@picked) > 0 {
   @picked
