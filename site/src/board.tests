@@ -42,6 +42,7 @@ test "a saved game that breaks the rules is set aside" {
   tab.store(:local, "game", saved.replace(`"plot":1`, `"plot":0`))
   tab.reload()
   expect marker_on(tab, "A1") == :other
+  expect text_of(tab, ".news").starts_with("Your saved game couldn’t be read")
   click_plot(tab, "A1")
   expect marker_on(tab, "A1") == :marigold
 }
