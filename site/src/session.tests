@@ -99,6 +99,27 @@ test "an opponent's saved call is shown with its verdict, and is set aside witho
   expect text_of(tab, ".headline") == "Your turn" and tab.is_visible("bursts in 16 seeds")
 }
 
+test "a saved game is either shown, or you're told that it couldn't be" {
+  (text, is_readable) = each(
+    (called_by_jackrabbit, true),
+    (called_by_jackrabbit.replace(`}`, ""), false),
+    (called_by_jackrabbit.replace("lily", "cactus"), false),
+    (called_by_jackrabbit.replace(`"lead":-7`, `"lead":-8`), false),
+  )
+  tab = open_game([])
+  tab.store(:local, "game", text)
+  for _ in 0..2 {
+    expect tab.is_visible("bursts in 1 seed") == is_readable
+    expect text_of(tab, ".news").starts_with("Your saved game couldn’t be read") == not is_readable
+    tab.reload()
+  }
+
+  tab.click("New game")
+  tab.click("Start")
+  expect text_of(tab, ".news").starts_with("Pick a seed")
+  expect is_readable or tab.stored(:local, "game.unread") == text
+}
+
 test "a tab that's behind can't undo a call, by your move or by the opponent's" {
   seeds = each(6, 7)
   tab = open_game(caught_napping()[..seeds], opponent: :jackrabbit)
