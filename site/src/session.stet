@@ -19,6 +19,7 @@ pub live setup = @saved.value.setup
 pub live moves = @saved.value.moves
 pub live opponent_verdict = @saved.value.verdict
 pub live current = @saved.value.game()
+pub live is_unreadable = @saved.is_unreadable
 pub live is_under_way = @saved.value.is_under_way()
 
 // The gardener whose pouch and chances the page shows.
