@@ -26,7 +26,8 @@ claim before session.play(move) {
   if move is :call { dialog.confirm returned true }
 }
 
-// Chance only picks a new game's desert. So tabs that each work out the opponent's move agree on it.
+// Chance only picks a new game's desert. So tabs that each work out the opponent's move agree on
+// it.
 claim never uses Random except [session.start]
 
 view Page() {

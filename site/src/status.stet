@@ -19,7 +19,10 @@ fn headline() -> Text {
 }
 
 fn news() -> Text {
-  if session.is_unreadable { return "Your saved game couldn’t be read, so here’s a new one. Pick a seed and bury it in a plot." }
+  if session.is_unreadable {
+    return "Your saved game couldn’t be read, so here’s a new one. Pick a seed and bury it in a plot."
+  }
+
   if session.current.caller is some(caller) { return news_of_call(caller) }
   if session.moves.last() is some(:plant(planting)) {
     return "{name_of(session.current.turn.rival())} buried {in_words(planting)}."
