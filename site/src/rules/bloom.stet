@@ -30,6 +30,41 @@ spec fn drops_left_by(rain: Rain, soil: Soil) -> Int {
 
 claim every rain: Rain, soil: Soil { soil.holds(rain) == drops_left_by(rain, soil) }
 
+// README.md's table of seeds: whether the plant reaches for this drop, in a week with these sips.
+spec fn is_in_reach(garden: Garden, week: [Sip], sip: Sip) -> Bool {
+  match garden.beds[sip.plant].plant?.seed {
+    none => false
+    some(:poppy) => poppy_reaches(sip)
+    some(:lily) => lily_reaches(garden, week, sip)
+    some(:ironwood) => ironwood_reaches(garden, week, sip)
+  }
+}
+
+spec fn poppy_reaches(sip: Sip) -> Bool {
+  Sip { day, plant, from } = sip
+  (from == plant and 1 <= day <= 3) or (neighbors[plant].has(from) and 2 <= day <= 3)
+}
+
+spec fn lily_reaches(garden: Garden, week: [Sip], sip: Sip) -> Bool {
+  is_shaded = any waking in week {
+    waking.day == 4
+      and garden.beds[waking.plant].plant?.seed == :ironwood
+      and neighbors[sip.plant].has(waking.plant)
+  }
+
+  is_shaded and sip.from == sip.plant and 5 <= sip.day <= 7
+}
+
+spec fn ironwood_reaches(garden: Garden, week: [Sip], sip: Sip) -> Bool {
+  Sip { day, plant, from } = sip
+  if day == 4 { return from == plant }
+  is_due =
+    (day == 5 and neighbors[plant].has(from)) or (day == 6 and two_steps_from[plant].has(from))
+  is_due and garden.beds[from].is_bare() and any tip in week {
+    tip.day == day - 1 and tip.plant == plant and neighbors[tip.from].has(from)
+  }
+}
+
 // Every drop that's drunk after the shower, in the order of the days.
 pub fn bloom(garden: Garden) -> List<Sip> {
   spec rain = rain_due(garden.seed_count())
@@ -56,6 +91,9 @@ pub fn bloom_after(rain: Rain, garden: Garden) -> List<Sip> {
     drunk_from(result, plot) <= garden.beds[plot].soil.holds(rain)
   }
 
+  // No plant drinks on the wrong day or out of its reach, and no lily drinks out of the shade.
+  claim every sip in result { is_in_reach(garden, result, sip) }
+
   var water = garden.beds.map(bed => bed.soil.holds(rain))
   var sips = List<Sip>(), yesterday = List<Sip>(), trees = List<Plot>()
   for day in 1..=day_count {
@@ -63,6 +101,9 @@ pub fn bloom_after(rain: Rain, garden: Garden) -> List<Sip> {
     invariant every plot: Plot {
       water[plot] + drunk_from(sips, plot) == garden.beds[plot].soil.holds(rain)
     }
+
+    invariant every sip in sips { sip.day < day and is_in_reach(garden, sips, sip) }
+    invariant recalls(garden, sips, day, yesterday, trees)
 
     today = serve(reaches_on(day, garden, yesterday, trees), edit water)
     if day == ironwood_wakes { trees = today.map(sip => sip.plant) }
@@ -73,9 +114,25 @@ pub fn bloom_after(rain: Rain, garden: Garden) -> List<Sip> {
   sips
 }
 
+// What a day is told of the week so far is true, and is all that it needs.
+spec fn recalls(garden: Garden, so_far: [Sip], day: Int, yesterday: [Sip], trees: [Plot]) -> Bool {
+  (every sip: Sip {
+    yesterday.has(sip) == (so_far.has(sip) and sip.day == day - 1)
+  })
+    and (every tree: Plot {
+      trees.has(tree) == any sip in so_far { sip.day == 4 and sip.plant == tree }
+    })
+    and every tree in trees { day > 4 and garden.beds[tree].plant?.seed == :ironwood }
+}
+
 // `trees` has the ironwoods that have woken, which are what casts shade.
 fn reaches_on(day: Int, garden: Garden, yesterday: [Sip], trees: [Plot]) -> List<Sip> {
   claim every sip in result { garden.beds[sip.plant].plant is not none }
+  claim every so_far: List<Sip> {
+    if 1 <= day <= day_count and recalls(garden, so_far, day, yesterday, trees) {
+      every sip in result { sip.day == day and is_in_reach(garden, so_far, sip) }
+    }
+  }
 
   var reaches = List<Sip>()
   for plot in 0..plot_count {
@@ -222,4 +279,8 @@ proof fn week_ignores_owners(rain: Rain, one: Garden, other: Garden) {
 proof fn day_ignores_owners(day: Int, one: Garden, other: Garden, yesterday: [Sip], trees: [Plot]) {
   require are_sown_alike(one, other), 1 <= day <= day_count
   claim reaches_on(day, one, yesterday, trees) == reaches_on(day, other, yesterday, trees)
+
+  // Naming the two runs has the prover compare their loops, and not just use their claims.
+  prove reaches_on.given(day, one, yesterday, trees).after(0).reaches
+    == reaches_on.given(day, other, yesterday, trees).after(0).reaches
 }
