@@ -10,6 +10,17 @@ It's written in Stet, whose pages are experimental. It has only been tried in Ch
     stet prove
     stet test           # the page tests need Chromium
 
+## Questions for the owner
+
+- **Should it rain by itself at 16 seeds?** The brief only has a player call it. In 240 games between
+  the opponents, 183 ended with no call. Between two Tortoises all 40 did, and the one that planted
+  first won just 9. A later burst or a cheaper call would give calling a larger part.
+- **Does "layered" mean several seeds in one plot?** Here a plot takes one, and each kind has a depth.
+- **Should a saved game outlast a change to the scoring?** One in which an opponent has called is set
+  aside if its verdict no longer holds. Keeping it would mean that a Tortoise could lose after calling.
+- **Should a save outlast a browser that's killed?** That can undo the last minute's moves, even a
+  shower. Stet has a sturdier storage area, but today's saves would have to be moved there.
+
 ## Playing
 
 Pick a seed (or press 1, 2 or 3), and click a bare plot. On a touch screen, tap once to try a plot
@@ -26,12 +37,15 @@ seeds, and it rains. The page forecasts who would drink each drop, and its scale
 (a guess) against calling (the exact worst case). The Forecasts switch hides both. The game is saved
 in the browser after each move.
 
+A seed that's held over the board counts toward the cloud, so it's never forecast in a rain that it
+would rule out. An opponent always answers the same moves in the same desert in the same way.
+
 The brief leaves these open, and they were decided this way:
 
 - A plot takes one seed. The layers are the depths at which the three kinds lie.
 - The cloud swells with the number of seeds. Sand gets 1 drop at first, 2 from 12 seeds and 4 from 16.
   Loam gets one more, and the wash two. Light rain favors poppies, which is the reason to call early.
-- If nobody calls, it rains at 16 seeds. Close games usually end that way.
+- If nobody calls, it rains at 16 seeds.
 - If a plot hasn't a drop for every plant that reaches it on a day, none of them drinks there.
 
 ## The rules it keeps
@@ -46,8 +60,10 @@ doesn't run out.
 - **The same seeds in the same plots of a desert give the same bloom,** whatever their order, whoever
   buried each and whoever called. Each drop scores as in the table above, for the plant's owner.
 - **Plants never drink more whole drops from a plot than its soil holds.** The number of seeds decides
-  the rain, which leaves just the drops given above. Of the plants that reach for a plot on a day, all
-  drink if it has a drop for each, and otherwise none.
+  the rain, which leaves just the drops given above. Whenever a plot's water is shared out, all who
+  reach for it drink if it has a drop for each, and otherwise none.
+- **A plant drinks only on the days and from the plots in the table above.** So a lily flowers only
+  beside an ironwood that woke.
 - **Before it calls, an opponent tests both of your remaining moves.** No two allowed seeds, in either
   order, do better for you than the strongest reply that it found. That reply can really be played,
   and ends as it says. Its counts of your pairs, and of those that would win or tie, are exact.
@@ -63,22 +79,29 @@ model of a page.
 - Nothing is saved except by a move, a new game or the Forecasts switch, and only the New game dialog
   and the final score's view can start a game.
 - A person's call is made only after they've said yes in a dialog.
+- Nothing asks the browser for a random number, except to start a game.
 
 These are checked at run time.
 
 - **When a saved game is loaded,** its moves are replayed and an opponent's call is tested again, which
   takes about a tenth of a second. It's set aside if it breaks a rule, or its verdict is missing,
-  untrue or too risky. That doesn't ask whether the opponent would have chosen those seeds, or whether
-  a Coyote that gambled was behind.
+  untrue or too risky. The page then says so. That doesn't ask whether the opponent would have chosen
+  those seeds, or whether a Coyote that gambled was behind.
 - **When a move is saved,** it's dropped unless it adds one allowed move to the newest saved game. It's
-  proved that this check lets nothing be taken back, and leaves a finished game alone. That
-  `session.save` makes the check is only tested. Browsers don't lock this storage, so if two tabs move
-  within a few milliseconds, one move can be lost.
+  proved that this check lets nothing be taken back, and leaves a finished game alone. Browsers don't
+  lock this storage, so if two tabs save within a few milliseconds, one save can be lost. Each open
+  tab plays the opponent's turn, but they all make the same move.
+- **When a game is started,** it's refused if the newest saved game is under way and isn't the one on
+  the screen, which is then shown instead. It's proved that this check refuses just then.
 
 These are only tested.
 
-- Which plots each plant reaches for on each day, and that the bloom has all seven days' drops. That's
-  compared with figures worked by hand, and with a second, plain version of the rules.
+- That a plant reaches just once a day for every plot that it may, that a day's water is shared out
+  all at once, and that the bloom has all seven days' drops. That's compared with figures worked by
+  hand, and with a second, plain version of the rules.
+- Which plots are neighbors, and the numbers of seeds in a pouch, in the opening and in a full cloud.
+  The claims take those from the code.
+- That session.stet makes the two checks above on a move and on a new game.
 - How well the opponents plant, and their guess at how planting on would end.
 - The rest of the page: its input, that the opponent is asked to move, the figures and colors that it
   shows, and that neither a reload nor a replay shows the rain twice. The look of the flowers and the
