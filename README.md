@@ -1,25 +1,15 @@
 # Call the One Shower
 
 A game for two gardeners, drawn on a canvas. Take turns burying seeds in a desert where it will rain
-just once. For a week afterward, every drop that a plant drinks opens a flower, and the higher score
-wins. Play the Jackrabbit, the Coyote, the Tortoise, or a friend at the same screen.
+just once. For a week afterward, every drop that a plant drinks opens a flower. Flowers score, and so
+does calling the rain. The higher score wins. Play the Jackrabbit, the Coyote, the Tortoise, or a
+friend at the same screen.
 
 It's written in Stet, whose pages are experimental. It has only been tried in Chromium.
 
     stet run --watch    # serves the page
     stet prove
     stet test           # the page tests need Chromium
-
-## Questions for the owner
-
-- **Should it rain by itself at 16 seeds?** The brief only has a player call it. In 240 games between
-  the opponents, 183 ended with no call. Between two Tortoises all 40 did, and the one that planted
-  first won just 9. A later burst or a cheaper call would give calling a larger part.
-- **Does "layered" mean several seeds in one plot?** Here a plot takes one, and each kind has a depth.
-- **Should a saved game outlast a change to the scoring?** One in which an opponent has called is set
-  aside if its verdict no longer holds. Keeping it would mean that a Tortoise could lose after calling.
-- **Should a save outlast a browser that's killed?** That can undo the last minute's moves, even a
-  shower. Stet has a sturdier storage area, but today's saves would have to be moved there.
 
 ## Playing
 
@@ -32,21 +22,45 @@ and again to bury. With the focus on the board, the arrow keys and Enter work to
 | Ghost lily | 3 | 5 | Drinks at home on days 5 to 7, but only beside anyone's ironwood that woke. |
 | Ironwood, deep | 3 | 2 | Wakes on day 4 if its plot has a drop, then spreads two steps through damp, bare plots. |
 
-Once 6 seeds are buried, you may give up your move to **call the shower**. Your rival buries two last
-seeds, and it rains. The page forecasts who would drink each drop, and its scales weigh planting on
-(a guess) against calling (the exact worst case). The Forecasts switch hides both. The game is saved
-in the browser after each move.
+Once 6 seeds are buried, you may give up your move to **call the shower**, which scores you **25
+points**. Your rival buries two last seeds, and it rains. If nobody calls, the cloud bursts at 16
+seeds, and nobody gets the bonus.
+
+The page forecasts who would drink each drop. Its tiles show flowers alone until someone calls, and
+include the bonus from then on. Its scales weigh planting on (a guess) against calling (the exact
+worst case, with the bonus). They say when a call is a sure win, and otherwise how many replies would
+win or tie. The Forecasts switch hides both.
 
 A seed that's held over the board counts toward the cloud, so it's never forecast in a rain that it
-would rule out. An opponent always answers the same moves in the same desert in the same way.
+would rule out.
 
-The brief leaves these open, and they were decided this way:
-
-- A plot takes one seed. The layers are the depths at which the three kinds lie.
+- A plot takes one seed, since seeds go in bare plots. The layers are the depths of the three kinds.
 - The cloud swells with the number of seeds. Sand gets 1 drop at first, 2 from 12 seeds and 4 from 16.
-  Loam gets one more, and the wash two. Light rain favors poppies, which is the reason to call early.
-- If nobody calls, it rains at 16 seeds.
+  Loam gets one more, and the wash two. Light rain favors poppies.
 - If a plot hasn't a drop for every plant that reaches it on a day, none of them drinks there.
+- Whoever plants second has an edge, so Play again swaps who starts.
+
+### The opponents
+
+All three call a sure win. An opponent always answers the same moves in the same desert in the same
+way, on any machine.
+
+| Opponent | Also calls if | Answers your call with |
+|-|-|-|
+| Jackrabbit | at most 1% of your pairs of last seeds would win or tie | two hasty seeds |
+| Coyote | at most 2% would, and it guesses that planting on would lose | the best pair |
+| Tortoise | never | the best pair |
+
+The Tortoise looks out for your call. Of a dozen or so likely seeds, some good for the downpour and
+some for an early rain, it passes over any that would leave you a sure win, unless they all would.
+
+### Saved games
+
+The game is saved in the browser after each move. A browser that's killed may lose the last minute's
+moves.
+
+No old scoring is kept, so a game from before the bonus goes on, or is shown, with it. One whose
+opponent's call no longer passes its test is set aside, and the page says so.
 
 ## The rules it keeps
 
@@ -68,7 +82,7 @@ doesn't run out.
   order, do better for you than the strongest reply that it found. That reply can really be played,
   and ends as it says. Its counts of your pairs, and of those that would win or tie, are exact.
 - **Each opponent calls just when it should.** All three call a sure win. The Jackrabbit also calls if
-  at most 8% of your pairs would win or tie, and the Coyote at 15% if it guesses that planting on
+  at most 1% of your pairs would win or tie, and the Coyote at 2% if it guesses that planting on
   would lose. The Tortoise wins every game that it calls.
 - **An opponent's call stays with its test.** A game has a verdict just when the opponent has called.
   It's the true one, and within that opponent's risk. A person's move is refused on the opponent's turn.
@@ -85,8 +99,8 @@ These are checked at run time.
 
 - **When a saved game is loaded,** its moves are replayed and an opponent's call is tested again, which
   takes about a tenth of a second. It's set aside if it breaks a rule, or its verdict is missing,
-  untrue or too risky. The page then says so. That doesn't ask whether the opponent would have chosen
-  those seeds, or whether a Coyote that gambled was behind.
+  untrue or too risky. The page then says so. Loading needn't check, and doesn't, that the opponent
+  would have chosen those seeds, or that a Coyote that gambled was behind.
 - **When a move is saved,** it's dropped unless it adds one allowed move to the newest saved game. It's
   proved that this check lets nothing be taken back, and leaves a finished game alone. Browsers don't
   lock this storage, so if two tabs save within a few milliseconds, one save can be lost. Each open
