@@ -1,12 +1,12 @@
 // Tells the bloom a day at a time, with the score so far.
 import icons { Icon }
-import ./rules/bloom { day_count, drinker, final_score, ironwood_wakes, last_poppy_day, score }
+import ./rules/bloom { day_count, drinker, ironwood_wakes, last_poppy_day, score }
 import ./rules/garden { Gardener, Seed, rain_for }
 import ./session { name_of }
 import ./shower
 
 pub view Days() {
-  live points = score(session.current.garden, shower.sips_so_far)
+  live points = score(session.current.garden, shower.sips_so_far).with_bonus(session.current.caller)
 
   <div role="status">
     <h2 class="headline">{headline()}</h2>
@@ -40,7 +40,7 @@ pub view Days() {
 fn headline() -> Text {
   if shower.time <= 0.0 { return "The one shower" }
   if shower.time < F64(day_count) { return "Day {shower.day}" }
-  lead = final_score(session.current.garden).lead_of(:marigold)
+  lead = session.current.score().lead_of(:marigold)
   if lead == 0 { return "A tie" }
   if lead > 0 and session.setup.opponent is not none { return "You win by {lead}" }
   "{name_of(if lead > 0 { :marigold } else { :violet })} wins by {lead.abs()}"

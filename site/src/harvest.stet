@@ -41,7 +41,7 @@ pub view Harvest() {
 view Hindsight() {
   best = session.opponent_verdict?.strongest else return
 
-  if best.lead < 0 and score(session.current.garden, shower.sips).lead_of(:marigold) <= 0 {
+  if best.lead < 0 and session.current.score().lead_of(:marigold) <= 0 {
     <p class="hindsight">
       "You could have won by {-best.lead}, with {in_words(best.first)} and {in_words(best.second)}."
     </p>

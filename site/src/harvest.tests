@@ -1,6 +1,6 @@
 import test_tabs { wait }
 import ./rules/helpers { called_by_jackrabbit }
-import ./steps { caught_napping, click_plot, open_game, start_shower, text_of }
+import ./steps { click_plot, close_race, open_game, pick, start_shower, text_of }
 
 with test_tabs
 
@@ -25,18 +25,24 @@ test "playing again in a tab that slept doesn't erase the game that was begun me
 }
 
 test "a reply that was missed is shown afterward" {
-  tab = open_game(caught_napping(), opponent: :jackrabbit)
+  tab = open_game(close_race("F6"), opponent: :jackrabbit)
   wait(1s)
-  for name in ["A5", "A6"] { click_plot(tab, name) }
+  for name in ["C2", "A5"] { click_plot(tab, name) }
   tab.type("Day", "7")
+
+  // You had more flowers, so it's the bonus that beat you.
+  expect text_of(tab, ".headline") == "Jackrabbit wins by 9"
   expect text_of(tab, ".hindsight")
-    == "You could have won by 7, with a poppy at D2 and a poppy at E6."
+    == "You could have won by 6, with a poppy at C2 and a ghost lily at E5."
 }
 
 test "that reply does win" {
-  tab = open_game(caught_napping(), opponent: :jackrabbit)
+  tab = open_game(close_race("F6"), opponent: :jackrabbit)
   wait(1s)
-  for name in ["E6", "D2"] { click_plot(tab, name) }
+  pick(tab, "Ghost lily")
+  click_plot(tab, "E5")
+  pick(tab, "Poppy")
+  click_plot(tab, "C2")
   tab.type("Day", "7")
-  expect text_of(tab, ".headline") == "You win by 7" and text_of(tab, ".hindsight") == ""
+  expect text_of(tab, ".headline") == "You win by 6" and text_of(tab, ".hindsight") == ""
 }

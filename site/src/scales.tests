@@ -1,21 +1,21 @@
 import test_tabs { css, wait }
 import ./rules/helpers { ironwood, lily, poppy }
-import ./steps { all_but_one, click_plot, open_game, point_at_plot, poppy_rush, text_of }
+import ./steps { all_but_one, click_plot, close_race, open_game, text_of }
 
 with test_tabs
 
 test "the worst that the scales warn of really can happen" {
-  tab = open_game(poppy_rush())
+  tab = open_game(close_race("F5"))
   wait(1s)
 
-  // The 42 bare plots make 861 pairs, and each of a pair can have a poppy or a lily.
+  // The 41 bare plots make 820 pairs, and each of a pair can have a poppy or a lily.
   expect tab.texts(css(".pan b"))[1] == "Call: lose by 9"
-  expect tab.has_text(css(".scales"), "You beat 3,424 of 3,444 replies.")
+  expect tab.has_text(css(".scales"), "You beat 3,234 of 3,280 replies.")
   tab.click("Call the shower")
   tab.click("Let it rain")
-  click_plot(tab, "D2")
-  point_at_plot(tab, "E6")
-  expect text_of(tab, ".points") == "29 : 38"
+  for name in ["C2", "D8"] { click_plot(tab, name) }
+  tab.type("Day", "7")
+  expect text_of(tab, ".headline") == "Marigold wins by 9"
 }
 
 test "the scales dip toward a sure call, and are weighed afresh for the next gardener" {
@@ -24,7 +24,7 @@ test "the scales dip toward a sure call, and are weighed afresh for the next gar
     poppy("B2"), lily("G1"),
   ])
   wait(1s)
-  expect tab.texts(css(".pan b"))[1] == "Call: win by 12"
+  expect tab.texts(css(".pan b"))[1] == "Call: win by 37"
   expect tab.attribute(css(".beam"), "style") == "rotate: 8deg;"
   click_plot(tab, "G6")
   expect tab.count(css(".pan")) == 0

@@ -1,6 +1,9 @@
 import test_tabs { open_blank_tab, open_tab, wait }
-import ./rules/helpers { called_by_jackrabbit, ironwood, lily, poppy }
-import ./steps { caught_napping, click_plot, open_game, pick, poppy_rush, start_shower, text_of }
+import ./rules/helpers { called_before_the_bonus, called_by_jackrabbit, ironwood, lily, poppy }
+import ./steps {
+  caught_napping, click_plot, close_race, one_way_out, open_game, pick, poppy_rush, start_shower,
+  text_of,
+}
 
 with test_tabs
 
@@ -60,18 +63,40 @@ test "a call is dropped if another tab moves while it's being confirmed" {
 }
 
 test "the jackrabbit takes a gamble that the tortoise won't, and tells you the odds" {
-  tab = open_game(caught_napping(), opponent: :jackrabbit)
+  tab = open_game(one_way_out(), opponent: :jackrabbit)
   wait(1s)
   expect text_of(tab, ".headline") == "Your last two seeds"
 
   // The 41 bare plots make 820 pairs, and each of a pair can have a poppy or a lily.
   expect text_of(tab, ".news")
-    == "Jackrabbit called the shower! It tested all 3,280 pairs of seeds you could bury, and 19 would win or tie."
+    == "Jackrabbit called the shower! It tested all 3,280 pairs of seeds you could bury, and 1 would win or tie."
+  for name in ["E5", "F6"] { click_plot(tab, name) }
+  tab.type("Day", "7")
+  expect text_of(tab, ".headline") == "A tie" and text_of(tab, ".scoreboard dd") == "49 | 49"
   tab.close()
 
-  careful = open_game(caught_napping(), opponent: :tortoise)
+  careful = open_game(one_way_out(), opponent: :tortoise)
   wait(1s)
   expect text_of(careful, ".headline") == "Your turn"
+}
+
+test "the jackrabbit plants if over 1% of your pairs would win or tie" {
+  // 46 of 3,280 would.
+  tab = open_game(close_race("F5"), opponent: :jackrabbit)
+  wait(1s)
+  expect text_of(tab, ".news").starts_with("Jackrabbit buried")
+}
+
+test "every opponent calls when the bonus makes it a sure win" {
+  rival = each(Opponent.all)
+  tab = open_game(caught_napping(), opponent: rival)
+  wait(1s)
+  expect text_of(tab, ".news")
+    == "{rival.title} called the shower! It tested all 3,280 pairs of seeds you could bury, and none would win or tie."
+  for name in ["D2", "E6"] { click_plot(tab, name) }
+  tab.type("Day", "7")
+  expect text_of(tab, ".headline") == "{rival.title} wins by 18"
+  expect tab.stored(:local, "game") is some(saved) and saved.contains(`"lead":18`)
 }
 
 test "the tortoise calls when nothing can catch it" {
@@ -91,7 +116,7 @@ test "an opponent's saved call is shown with its verdict, and is set aside witho
   tab.reload()
   expect text_of(tab, ".headline") == "Your last seed"
   expect text_of(tab, ".news")
-    .ends_with("3,280 pairs of seeds you could bury, and 19 would win or tie.")
+    .ends_with("3,280 pairs of seeds you could bury, and 15 would win or tie.")
 
   (untested, _) = called_by_jackrabbit.cut_text(`,"verdict"`)
   tab.store(:local, "game", untested.replace("jackrabbit", "tortoise") + `}`)
@@ -104,7 +129,8 @@ test "a saved game is either shown, or you're told that it couldn't be" {
     (called_by_jackrabbit, true),
     (called_by_jackrabbit.replace(`}`, ""), false),
     (called_by_jackrabbit.replace("lily", "cactus"), false),
-    (called_by_jackrabbit.replace(`"lead":-7`, `"lead":-8`), false),
+    (called_by_jackrabbit.replace(`"lead":-6`, `"lead":-7`), false),
+    (called_before_the_bonus, false),
   )
   tab = open_game([])
   tab.store(:local, "game", text)
@@ -120,9 +146,19 @@ test "a saved game is either shown, or you're told that it couldn't be" {
   expect is_readable or tab.stored(:local, "game.unread") == text
 }
 
+test "a game from before the bonus goes on with it, if the opponent hadn't called" {
+  (seven_seeds, _) = called_before_the_bonus.cut_text(`,"call"`)
+  tab = open_game([])
+  tab.store(:local, "game", seven_seeds + `],"verdict":null}`)
+  tab.reload()
+  expect text_of(tab, ".news") == "You buried a ghost lily at A1."
+  wait(1s)
+  expect text_of(tab, ".news").ends_with("and none would win or tie.")
+}
+
 test "a tab that's behind can't undo a call, by your move or by the opponent's" {
   seeds = each(6, 7)
-  tab = open_game(caught_napping()[..seeds], opponent: :jackrabbit)
+  tab = open_game(close_race("F6")[..seeds], opponent: :jackrabbit)
   tab.store(:local, "game", called_by_jackrabbit, is_heard: false)
   click_plot(tab, "G6")
   wait(1s)

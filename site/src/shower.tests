@@ -19,7 +19,7 @@ test "the storm comes, and then the days pass by themselves" {
   set_time_limit(120s)
   tab = start_shower()
   wait(2s)
-  expect is_stormy(tab) and text_of(tab, ".scoreboard dd") == "0 | 0"
+  expect is_stormy(tab) and text_of(tab, ".scoreboard dd") == "25 | 0"
   expect text_of(tab, ".news") == "A sprinkle leaves 88 drops in the soil."
   wait(6s)
   expect not is_stormy(tab) and text_of(tab, ".headline") == "Day 2"
@@ -28,7 +28,7 @@ test "the storm comes, and then the days pass by themselves" {
   expect text_of(tab, ".headline") == "Day 2"
   tab.click("Play the days")
   wait(12s)
-  expect text_of(tab, ".headline") == "Marigold wins by 10"
+  expect text_of(tab, ".headline") == "Marigold wins by 35"
 }
 
 test "a shower that's called from the foot of a phone's page is seen" {
@@ -50,13 +50,13 @@ test "the bloom doesn't make a phone's page scroll sideways" {
 test "each day has its own score and story" {
   tab = start_shower()
   for index, (points, story) in [
-    ("1 | 1", "The shallow poppies sprout, and drink 2 drops."),
-    ("5 | 8", "The poppies take 11 drops from their own plots and their neighbors’."),
-    ("5 | 14", "The poppies take 6 drops from their own plots and their neighbors’."),
-    ("7 | 14", "Deep down, 1 of 3 ironwoods found a drop and woke."),
-    ("17 | 19", "Deep roots spread to 5 drops, and lilies drink 1 drop in the shade."),
-    ("39 | 24", "Deep roots spread to 11 drops, and lilies drink 1 drop in the shade."),
-    ("39 | 29", "The plants drank 39 of the 88 drops that fell."),
+    ("26 | 1", "The shallow poppies sprout, and drink 2 drops."),
+    ("30 | 8", "The poppies take 11 drops from their own plots and their neighbors’."),
+    ("30 | 14", "The poppies take 6 drops from their own plots and their neighbors’."),
+    ("32 | 14", "Deep down, 1 of 3 ironwoods found a drop and woke."),
+    ("42 | 19", "Deep roots spread to 5 drops, and lilies drink 1 drop in the shade."),
+    ("64 | 24", "Deep roots spread to 11 drops, and lilies drink 1 drop in the shade."),
+    ("64 | 29", "The plants drank 39 of the 88 drops that fell."),
   ] {
     tab.type("Day", "{index + 1}")
     expect text_of(tab, ".scoreboard dd") == points
@@ -76,16 +76,21 @@ test "a plot turns green on the day that it's first drunk from" {
   expect ["D5", "C4", "D1"].map(name => is_green(tab, name)) == [true, true, false]
 }
 
-test "no click, replay or reload brings a second shower" {
+test "no click, replay or reload brings a second shower, or a second bonus" {
+  set_time_limit(120s)
   tab = start_shower()
   wait(2s)
   click_plot(tab, "D1")
   tab.reload()
   wait(2s)
-  expect not is_stormy(tab) and text_of(tab, ".headline") == "Marigold wins by 10"
+  expect not is_stormy(tab) and text_of(tab, ".headline") == "Marigold wins by 35"
+  expect text_of(tab, ".scoreboard dd") == "64 | 29"
   tab.click("Play the days")
   wait(1s)
   expect not is_stormy(tab) and text_of(tab, ".headline") == "Day 1"
+  wait(14s)
+  expect text_of(tab, ".headline") == "Marigold wins by 35"
+  expect text_of(tab, ".scoreboard dd") == "64 | 29"
 }
 
 test "the sixteenth seed bursts the cloud, in still pictures if motion isn't wanted" {
@@ -97,6 +102,10 @@ test "the sixteenth seed bursts the cloud, in still pictures if motion isn't wan
   expect not is_stormy(tab)
   wait(14s)
   expect tab.is_visible("Day 7 of 7")
+
+  // Nobody called, so nobody has a bonus.
+  expect text_of(tab, ".scoreboard dd") == "114 | 113"
+  expect text_of(tab, ".headline") == "Marigold wins by 1"
 }
 
 test "the week is drunk from the rain that fell" {
@@ -132,12 +141,13 @@ test "a flower has the color of the gardener whose plant drank the drop" {
   expect flower_has(tab, "D9", :violet) and not flower_has(tab, "D9", :marigold)
 }
 
-test "equal scores are a tie" {
+test "the bonus settles a game in which the flowers are equal" {
   // Marigold's poppy drinks 14 drops, and violet's two drink 10 and 4.
   tab = open_game([poppy("D8"), lily("G1"), lily("G2"), lily("G3"), lily("G4"), lily("G5")])
   tab.click("Call the shower")
   tab.click("Let it rain")
   for name in ["C5", "A5"] { click_plot(tab, name) }
   tab.type("Day", "7")
-  expect text_of(tab, ".headline") == "A tie" and text_of(tab, ".scoreboard dd") == "14 | 14"
+  expect text_of(tab, ".headline") == "Marigold wins by 25"
+  expect text_of(tab, ".scoreboard dd") == "39 | 14"
 }

@@ -84,6 +84,27 @@ pub fn caught_napping() -> List<Planting> {
   ]
 }
 
+// Violet is to move. What's at stake in a call depends on where marigold's last poppy went.
+pub fn close_race(last_poppy: Str) -> List<Planting> {
+  [
+    ironwood("E6"),
+    poppy("D7"),
+    ironwood("C3"),
+    poppy("D3"),
+    ironwood("E4"),
+    ironwood("F4"),
+    poppy(last_poppy),
+  ]
+}
+
+// If violet calls now, one reply ties and none wins.
+pub fn one_way_out() -> List<Planting> {
+  [
+    ironwood("C3"), poppy("C2"), ironwood("E6"), poppy("D7"), ironwood("D4"), poppy("E4"),
+    poppy("D3"),
+  ]
+}
+
 // Fifteen seeds, so that violet's next one bursts the cloud.
 pub fn all_but_one() -> List<Planting> {
   [
@@ -95,7 +116,7 @@ pub fn all_but_one() -> List<Planting> {
 
 // In the sprinkle, marigold's ironwood drinks 1, 5 and 11 drops for 34 points, and the poppy on
 // sand drinks 1 and 4. Violet's lily in the shade drinks 3 for 15, and the poppy drinks 1, 7 and 6.
-// The other lilies have no shade.
+// The other lilies have no shade, and marigold has 25 for the call.
 pub fn start_shower() -> BrowserTab {
   tab = open_game([ironwood("E4"), lily("E3"), poppy("A3"), poppy("D8"), lily("A1"), lily("A6")])
   tab.click("Call the shower")

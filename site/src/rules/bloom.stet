@@ -6,6 +6,7 @@ import ./soil { Sip, drunk_from, serve }
 pub const day_count = 7
 pub const last_poppy_day = 3
 pub const ironwood_wakes = 4
+pub const call_bonus = 25
 
 // These two are README.md's figures. They don't use the game's tables, so a slip in those breaks
 // the claims on `bloom`.
@@ -185,6 +186,19 @@ pub fn Score.lead_of(self, gardener: Gardener) -> Int {
   claim result == if gardener == :marigold { @marigold - @violet } else { @violet - @marigold }
 
   @of(gardener) - @of(gardener.rival())
+}
+
+// `caller` is none if nobody has called, as when the cloud bursts by itself.
+pub fn Score.with_bonus(self, caller: Gardener?) -> Score {
+  claim every gardener: Gardener {
+    result.of(gardener) == @of(gardener) + if caller == gardener { 25 } else { 0 }
+  }
+
+  match caller {
+    none => self
+    some(:marigold) => Score { ..self, marigold: @marigold + call_bonus }
+    some(:violet) => Score { ..self, violet: @violet + call_bonus }
+  }
 }
 
 // Each drop scores for whoever buried the plant that drank it, by README.md's figures.

@@ -1,5 +1,6 @@
 // Whose turn it is, what they may do, and when the shower comes.
 import json { Json }
+import ./bloom { Score, final_score }
 import ./garden { Garden, Gardener, Planting }
 
 // Nobody may call the shower until this many seeds are buried.
@@ -41,6 +42,17 @@ pub fn Game.new(garden: Garden, first: Gardener) -> Game {
 pub fn Game.seeds_to_go(self) -> Int { @rains_at - @buried }
 
 pub fn Game.has_rained(self) -> Bool { @seeds_to_go() == 0 }
+
+// Once it has rained, this settles who has won.
+pub fn Game.score(self) -> Score {
+  // The caller alone gets 25 points, once, on top of flowers that depend only on the garden.
+  claim every gardener: Gardener {
+    result.of(gardener)
+      == final_score(@garden).of(gardener) + if @caller == gardener { 25 } else { 0 }
+  }
+
+  final_score(@garden).with_bonus(@caller)
+}
 
 pub fn Game.allows(self, move: Move) -> Bool { @refusal(move) is none }
 

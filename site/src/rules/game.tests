@@ -25,6 +25,18 @@ test "a call gives the rival two moves, and then it rains" {
   expect game.play(:plant(poppy("D3"))) fails Refusal.has_rained
 }
 
+test "the caller alone gets 25 points, and keeps them through the last two seeds" {
+  // Lilies with no shade score nothing.
+  var game = after_opening()
+  expect game.score() == Score {}
+  game.play(:call)
+  expect game.score() == Score { marigold: 25 }
+
+  // On sand, each of these poppies drinks a drop at home and one from each of six neighbors.
+  for name in ["D3", "D7"] { game.play(:plant(poppy(name))) }
+  expect game.score() == Score { marigold: 25, violet: 14 }
+}
+
 test "a refused seed says why" {
   game = after_opening()
   expect game.refusal(:plant(ironwood("A1"))) == :taken

@@ -29,9 +29,18 @@ pub fn sown(take ground: Garden, marigold: [Planting], violet: [Planting] = []) 
 pub data SavedGame { setup: Setup, moves: List<Move>, verdict: Verdict? = none }
 pub SavedGame is Json
 
-// As the first release saved it. The jackrabbit has gambled, and you've buried one of your two
-// seeds.
+// The jackrabbit has gambled, and you've buried one of your two seeds.
 pub const called_by_jackrabbit =
+  `{"setup":{"desert_number":1,"opponent":"jackrabbit","first":"marigold"},"moves":[`
+    + `{"plant":{"seed":"ironwood","plot":35}},{"plant":{"seed":"poppy","plot":27}},`
+    + `{"plant":{"seed":"ironwood","plot":15}},{"plant":{"seed":"poppy","plot":23}},`
+    + `{"plant":{"seed":"ironwood","plot":33}},{"plant":{"seed":"ironwood","plot":41}},`
+    + `{"plant":{"seed":"poppy","plot":43}},"call",{"plant":{"seed":"poppy","plot":4}}],`
+    + `"verdict":{"tested":3280,"upsets":15,"strongest":`
+    + `{"first":{"seed":"poppy","plot":14},"second":{"seed":"lily","plot":34},"lead":-6}}}`
+
+// As the first release saved it, before a call had a bonus.
+pub const called_before_the_bonus =
   `{"setup":{"desert_number":1,"opponent":"jackrabbit","first":"marigold"},"moves":[`
     + `{"plant":{"seed":"ironwood","plot":14}},{"plant":{"seed":"poppy","plot":23}},`
     + `{"plant":{"seed":"ironwood","plot":19}},{"plant":{"seed":"poppy","plot":27}},`

@@ -1,6 +1,6 @@
 // A game as it's saved: how it was set up, and the moves so far.
 import json { Json }
-import ./bloom { bloom, bloom_ignores_owners, final_score }
+import ./bloom { bloom, bloom_ignores_owners }
 import ./desert { desert }
 import ./game { Game, Move }
 import ./garden { Garden, Gardener, Planting }
@@ -183,12 +183,12 @@ pub proof fn a_verdict_comes_true(journal: Journal) {
 
   // Whatever you then bury, the game ends no worse for the opponent than the verdict said.
   claim if game.has_rained() and journal.verdict is some(verdict) {
-    final_score(game.garden).lead_of(:violet) >= verdict.strongest.lead
+    game.score().lead_of(:violet) >= verdict.strongest.lead
   }
 
   // The tortoise wins every game that it calls.
   claim if game.has_rained() and journal.setup.opponent == :tortoise and game.caller == :violet {
-    final_score(game.garden).lead_of(:violet) > 0
+    game.score().lead_of(:violet) > 0
   }
 
   if journal.moves.find(:call) is some(at) {

@@ -22,7 +22,7 @@ test "a game that's played backward, so that each seed changes hands, blooms ali
   expect forward != backward and bloom(forward) == bloom(backward)
 }
 
-test "a game that the first release saved still loads, and is saved in the same words" {
+test "a saved game loads, and is saved again in the same words" {
   expect json.encode(json.decode<Journal>(called_by_jackrabbit)) == called_by_jackrabbit
 }
 
@@ -48,10 +48,10 @@ test "a gamble loads only for an opponent that would dare it" {
 test "a verdict doesn't load if any part of it is made up" {
   (real, forged) = each(
     (`"tested":3280`, `"tested":3281`),
-    (`"upsets":19`, `"upsets":0`),
-    (`"upsets":19`, `"upsets":9223372036854775807`),
-    (`"lead":-7`, `"lead":-8`),
-    (`"plot":22`, `"plot":21`),
+    (`"upsets":15`, `"upsets":0`),
+    (`"upsets":15`, `"upsets":9223372036854775807`),
+    (`"lead":-6`, `"lead":-7`),
+    (`"plot":14`, `"plot":13`),
   )
   expect json.try_decode<Journal>(called_by_jackrabbit.replace(real, forged)) is none
 }

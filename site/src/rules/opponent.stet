@@ -8,8 +8,8 @@ import ./replies { Verdict, can_reply, lead_after, test_call }
 
 // An opponent won't call if more than `daring` percent of your replies would upset it.
 pub table Opponent | title: Str   | daring: Int {
-  jackrabbit       | "Jackrabbit" | 8
-  coyote           | "Coyote"     | 15
+  jackrabbit       | "Jackrabbit" | 1
+  coyote           | "Coyote"     | 2
   tortoise         | "Tortoise"   | 0
 }
 
@@ -68,8 +68,8 @@ pub fn decide(opponent: Opponent, game: Game, whim: Int) -> Decision {
 spec fn should_call(opponent: Opponent, verdict: Verdict, lead_if_planting: Int) -> Bool {
   Verdict { tested, upsets, .. } = verdict
   match opponent {
-    :jackrabbit => upsets * 100 <= 8 * tested
-    :coyote => upsets == 0 or (lead_if_planting < 0 and upsets * 100 <= 15 * tested)
+    :jackrabbit => upsets * 100 <= tested
+    :coyote => upsets == 0 or (lead_if_planting < 0 and upsets * 100 <= 2 * tested)
     :tortoise => upsets == 0
   }
 }

@@ -1,4 +1,3 @@
-import ./bloom { final_score }
 import ./desert { desert }
 import ./helpers { all_of, ironwood, lily, poppy }
 import ./outlook { Plan }
@@ -18,15 +17,15 @@ fn duel(number: Int, marigold: Opponent, violet: Opponent) -> Game {
   game
 }
 
-fn wins_of_ten(stronger: Opponent, weaker: Opponent) -> Int {
-  games = List.filled_by(10, number => duel(number, stronger, weaker))
-  games.count(game => final_score(game.garden).lead_of(:marigold) > 0)
+fn wins_of_twenty(stronger: Opponent, weaker: Opponent) -> Int {
+  games = List.filled_by(20, number => duel(number, stronger, weaker))
+  games.count(game => game.score().lead_of(:marigold) > 0)
 }
 
 test "each opponent usually beats the one below it" {
   set_time_limit(120s)
-  expect wins_of_ten(:coyote, :jackrabbit) > 5
-  expect wins_of_ten(:tortoise, :coyote) > 5
+  (stronger, weaker) = each((Opponent.coyote, Opponent.jackrabbit), (:tortoise, :coyote))
+  expect wins_of_twenty(stronger, weaker) > 10
 }
 
 // Marigold has three poppies in the open, and violet three lilies with no shade.
@@ -57,17 +56,18 @@ fn who_gambles(upsets: Int, lead_if_planting: Int) -> List<Opponent> {
   strongest = Reply { first: poppy("A1"), second: poppy("A2"), lead: -1 }
   weighing = Weighing {
     plant: Plan { planting: poppy("A1"), lead: lead_if_planting },
-    call: Verdict { tested: 100, upsets, strongest },
+    call: Verdict { tested: 1000, upsets, strongest },
   }
 
   Opponent.all.filter(opponent => prefers_calling(opponent, weighing))
 }
 
 test "who gambles depends on the odds, and on how planting would end" {
-  expect who_gambles(8, 5) == [:jackrabbit]
+  expect who_gambles(10, 5) == [:jackrabbit]
   expect who_gambles(1, -5) == [:jackrabbit, :coyote]
-  expect who_gambles(9, -5) == [:coyote]
-  expect who_gambles(16, -5).is_empty()
+  expect who_gambles(11, -5) == [:coyote]
+  expect who_gambles(20, -5) == [:coyote] and who_gambles(20, 0).is_empty()
+  expect who_gambles(21, -5).is_empty()
 }
 
 test "the stronger opponents answer a call with the best two seeds" {
@@ -76,5 +76,5 @@ test "the stronger opponents answer a call with the best two seeds" {
   verdict = test_call(game.garden, :marigold)
   game.play(:call)
   for _ in 0..2 { game.play(:plant(choose_seed(opponent, game, 1))) }
-  expect final_score(game.garden).lead_of(:marigold) == verdict.strongest.lead
+  expect game.score().lead_of(:marigold) == verdict.strongest.lead
 }

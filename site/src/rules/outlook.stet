@@ -1,5 +1,5 @@
 // Judges where planting leads. Unlike the test of a call, all of this is an estimate.
-import ./bloom { final_score, score_after }
+import ./bloom { score_after }
 import ./game { Game }
 import ./garden { Planting, Rain, rain_for }
 import ./replies { Verdict, test_call }
@@ -9,7 +9,8 @@ pub type Aim = early_call | full_cloud
 
 // How far ahead the gardener would be with this seed, if no more were buried.
 pub fn promise(game: Game, planting: Planting, aim: Aim) -> Int {
-  score_after(rain_aimed_at(game, aim), game.garden.after(game.turn, planting)).lead_of(game.turn)
+  flowers = score_after(rain_aimed_at(game, aim), game.garden.after(game.turn, planting))
+  flowers.with_bonus(game.caller).lead_of(game.turn)
 }
 
 fn rain_aimed_at(game: Game, aim: Aim) -> Rain {
@@ -59,7 +60,7 @@ fn play_out(game: Game, planting: Planting) -> Int {
     bury(edit future, next)
   }
 
-  final_score(future.garden).lead_of(game.turn)
+  future.score().lead_of(game.turn)
 }
 
 fn bury(edit game: Game, planting: Planting) {

@@ -1,3 +1,4 @@
+import ./bloom { final_score }
 import ./desert { desert }
 
 test "for the last seed of a game, the plan is the best there is and its lead is exact" {

@@ -3,7 +3,7 @@ import json { Json }
 import ./bloom { final_score }
 import ./garden { Garden, Gardener, Planting }
 
-// `lead` is how far ahead the caller finishes after these two seeds.
+// `lead` is how far ahead the caller finishes after these two seeds, counting the bonus.
 pub data Reply { first: Planting, second: Planting, lead: Int }
 
 // `upsets` counts the tested pairs after which the caller doesn't win.
@@ -16,7 +16,8 @@ pub spec fn can_reply(garden: Garden, caller: Gardener, first: Planting, second:
 }
 
 pub fn lead_after(garden: Garden, caller: Gardener, first: Planting, second: Planting) -> Int {
-  final_score(garden.after(caller.rival(), first).after(caller.rival(), second)).lead_of(caller)
+  answered = garden.after(caller.rival(), first).after(caller.rival(), second)
+  final_score(answered).with_bonus(caller).lead_of(caller)
 }
 
 pub fn test_call(garden: Garden, caller: Gardener) -> Verdict {

@@ -1,4 +1,4 @@
-import ./helpers { all_of, ironwood, named, poppy, sown }
+import ./helpers { all_of, ironwood, lily, named, poppy, sown }
 
 // Only a row of five plots isn't rock, which is few enough to work out by hand.
 fn strip() -> Garden {
@@ -17,11 +17,17 @@ test "the last seed of a kind can't be buried twice" {
 }
 
 test "a tie counts as an upset" {
-  // Marigold's poppies score 4 each and the ironwood 2. Two lone poppies score only 6.
+  // Marigold's poppies score 4 each, the ironwood 2 and the call 25. Two lone poppies score only 6.
   safe = test_call(sown(strip(), [poppy("D1"), ironwood("D2"), poppy("D3")]), :marigold)
-  expect (safe.tested, safe.upsets, safe.strongest.lead) == (9, 0, 4)
+  expect (safe.tested, safe.upsets, safe.strongest.lead) == (9, 0, 29)
   expect (safe.strongest.first, safe.strongest.second) == (poppy("D5"), poppy("D7"))
 
-  tied = test_call(sown(strip(), [ironwood("D1"), ironwood("D2"), ironwood("D3")]), :marigold)
-  expect (tied.tested, tied.upsets, tied.strongest.lead) == (9, 1, 0)
+  // Violet's ironwood and the lily in its shade score 17, and the far ironwood 2. With two lone
+  // poppies, that's just what the call is worth.
+  var garden = strip()
+  garden.beds[named("D9")].soil = :wash
+  garden.beds[named("D3")].soil = :rock
+  garden = sown(garden, [], violet: [lily("D1"), ironwood("D2"), ironwood("D9")])
+  tied = test_call(garden, :marigold)
+  expect (tied.tested, tied.upsets, tied.strongest.lead) == (8, 1, 0)
 }
