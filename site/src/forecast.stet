@@ -69,7 +69,9 @@ pub view Forecast() {
         on.click={@picked = kind}
       >
         <b>{kind.title}</b>
-        if @is_on and can_fall(kind) { <Points score={score_after(kind, @preview)}/> }
+        if @is_on and can_fall(kind) {
+          <Points score={score_after(kind, @preview).with_bonus(session.current.caller)}/>
+        }
         <small>{when_it_falls(kind)}</small>
       </button>
     }

@@ -5,8 +5,8 @@ import ./rules/game { Game, Move }
 import ./rules/helpers { ironwood, lily, named, poppy }
 import ./rules/plots { plot_name }
 import ./steps {
-  Paint, all_but_one, click_plot, color_at, open_game, paint_at, pick, point_at_plot, poppy_rush,
-  text_of,
+  Paint, all_but_one, caught_napping, click_plot, color_at, open_game, paint_at, pick,
+  point_at_plot, poppy_rush, text_of,
 }
 
 with test_tabs
@@ -105,6 +105,21 @@ test "once the shower is called, the board shows only the rain that's coming" {
   click_plot(tab, "A4")
   expect text_of(tab, ".forecast [aria-pressed=true] b") == "Sprinkle"
   expect text_of(tab, ".forecast :disabled b") == "Soaking | Downpour"
+}
+
+test "the tiles show flowers alone until the call, and then include the caller's bonus" {
+  (seeds, flowers, with_bonus) =
+    each((poppy_rush(), "41 : 0", "66 : 0"), (caught_napping(), "0 : 41", "0 : 66"))
+  tab = open_game(seeds)
+  expect text_of(tab, ".forecast [aria-pressed=true] .points") == flowers
+  tab.click("Call the shower")
+  tab.click("Let it rain")
+  tab.hover("How to play")
+  expect text_of(tab, ".points") == with_bonus
+
+  // A seed's own worth doesn't include it.
+  point_at_plot(tab, "A6")
+  expect text_of(tab, ".caption").contains("+0") and text_of(tab, ".caption").contains("+3")
 }
 
 // A row of pixels through one of the two numbers in the bubble over E5.

@@ -1,31 +1,42 @@
 // Where the points came from, and what to do once the game is settled.
 import fields
 import extra/data_table
-import ./rules/bloom { drinker, score }
+import ./rules/bloom { Score, drinker, score }
 import ./rules/garden { Seed }
 import ./session { name_of }
 import ./shower
 import ./status { in_words }
 
-pub data Crop { plant: Text, marigold: Int, violet: Int }
+pub data Crop { source: Text, marigold: Int, violet: Int }
 pub Crop is fields.Fields
 
 fn crop_of(seed: Seed) -> Crop {
   ground = session.current.garden
   points = score(ground, shower.sips_so_far.filter(sip => drinker(ground, sip).seed == seed))
-  Crop { plant: seed.title, marigold: points.marigold, violet: points.violet }
+  Crop { source: seed.title, marigold: points.marigold, violet: points.violet }
+}
+
+// The call has a row only in a game that was called.
+fn all_crops() -> List<Crop> {
+  var rows = Seed.all.map(seed => crop_of(seed))
+  if session.current.caller is some(caller) {
+    Score { marigold, violet } = Score {}.with_bonus(caller)
+    rows.push(Crop { source: "The call", marigold, violet })
+  }
+
+  rows
 }
 
 pub view Harvest() {
-  live crops = Seed.all.map(seed => crop_of(seed))
+  live crops = all_crops()
   live columns = [
-    data_table.column("plant", "Points from", sortable: false),
+    data_table.column("source", "Points from", sortable: false),
     data_table.column("marigold", name_of(:marigold), sortable: false, numeric: true),
     data_table.column("violet", name_of(:violet), sortable: false, numeric: true),
   ]
-  live table = data_table.table(@crops, crop => crop.plant, @columns)
+  live table = data_table.table(@crops, crop => crop.source, @columns)
 
-  <data_table.Table table={@table} label="Points by plant" cards={false}/>
+  <data_table.Table table={@table} label="Where the points came from" cards={false}/>
   if shower.is_settled {
     <Hindsight/>
     <button
