@@ -86,7 +86,9 @@ aside p { font-size: 0.875rem; line-height: 1.4; color: var(--muted-foreground) 
 
 .scales { display: grid; grid-template-columns: 1fr 1fr; gap: 0.2rem 0.75rem }
 .scales > :not(.pan) { grid-column: 1 / -1 }
-.scales p { min-height: 4.2rem; text-align: center }
+/* There's room for the longest warning, so that the button doesn't move when it comes. */
+.scales p { min-height: 5.4rem; text-align: center }
+.scales .bonus { text-align: center; color: var(--muted-foreground) }
 .pan b { display: block; font-size: 1rem; color: var(--foreground) }
 
 .balance { width: 100%; max-height: 5rem; fill: none; stroke: #c9a36b; stroke-width: 2.5; stroke-linecap: round }
@@ -146,4 +148,5 @@ dialog h3 { margin-top: 1rem; font-size: 1.15rem }
   h1 { flex-basis: 100% }
   .caption { min-height: 3lh }
   aside { gap: 0.75rem }
+  .scales p { min-height: 6.6rem }
 }

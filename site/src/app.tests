@@ -7,6 +7,7 @@ test "the guide opens and closes" {
   tab = open_tab("/")
   tab.click("How to play")
   expect tab.is_visible("Calling the shower")
+  expect tab.has_text(css(".guide"), "call the rain, which scores you 25 points.")
   tab.click("Back to the desert")
   expect not tab.is_visible("Calling the shower")
 }
@@ -20,7 +21,7 @@ test "the shortcuts pick a seed, and call the shower only after the opening" {
   expect text_of(tab, ".news") == "Violet buried a ghost lily at A1."
   tab.press("c")
   expect tab.is_visible(
-    "You give up this move. Violet buries two last seeds, and then a sprinkle falls."
+    "You give up this move, and score 25 points. Violet buries two last seeds, and then a sprinkle falls."
   )
   tab.click("Let it rain")
 }

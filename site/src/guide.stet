@@ -3,6 +3,7 @@ import widgets/dialog
 import widgets/shortcuts
 import ./keys
 import ./pouch { Slice, habit_of }
+import ./rules/bloom { call_bonus }
 import ./rules/game { bursting_seeds, opening_seeds }
 import ./rules/garden { Plant, Rain, Seed }
 
@@ -11,7 +12,8 @@ pub view Guide(on.close) {
     <h2 tabindex="-1" autofocus>"How to play"</h2>
     <p>
       "Take turns burying one seed in a bare plot. It rains just once. For a week afterward, every "
-      "drop that a plant drinks opens a flower, and the gardener whose flowers score more wins."
+      "drop that a plant drinks opens a flower. Flowers score, and so does calling the rain. The "
+      "higher score wins."
     </p>
     <div class="kinds">
       for seed in Seed.all {
@@ -35,8 +37,9 @@ pub view Guide(on.close) {
     </p>
     <h3>"Calling the shower"</h3>
     <p>
-      "Once {opening_seeds} seeds are buried, you may give up your move to call the rain. Your rival "
-      "buries two last seeds, and then it falls. If nobody calls, it falls at {bursting_seeds} seeds."
+      "Once {opening_seeds} seeds are buried, you may give up your move to call the rain, which "
+      "scores you {call_bonus} points. Your rival buries two last seeds, and then it falls. "
+      "If nobody calls, it falls at {bursting_seeds} seeds, and nobody gets those points."
     </p>
     <details>
       <summary>"Keys"</summary>

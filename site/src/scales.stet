@@ -3,9 +3,11 @@ import icons { Icon }
 import worker
 import widgets/dialog
 import ./forecast
+import ./rules/bloom { call_bonus }
 import ./rules/game { opening_seeds }
 import ./rules/garden { rain_for }
 import ./rules/outlook { Weighing, weigh }
+import ./rules/replies { Verdict }
 import ./session { name_of }
 
 pub live can_call = session.can_play and session.current.allows(:call)
@@ -16,7 +18,7 @@ pub action offer_call() {
   if not @can_call { return }
   asked_in = session.current
   rain = rain_for(asked_in.buried + 2).name
-  detail = "You give up this move. {name_of(asked_in.turn.rival())} buries two last seeds, and then a {rain} falls."
+  detail = "You give up this move, and score {call_bonus} points. {name_of(asked_in.turn.rival())} buries two last seeds, and then a {rain} falls."
   is_sure = await dialog.confirm(
     "Call the one shower?",
     detail: detail,
@@ -49,6 +51,7 @@ pub view Scales() {
       }
     }
     <CallButton/>
+    <small class="bonus">"Whoever calls scores {call_bonus} points."</small>
   </section>
 }
 
@@ -68,9 +71,21 @@ view Pans(weighing: Weighing) {
     <b>"Plant on: {outcome(plant.lead)}"</b>"A guess, if you both plant well and nobody calls."
   </p>
   <p class="pan">
-    <b>"Call: {outcome(call.strongest.lead)}"</b>
-    "At worst. You beat {(call.tested - call.upsets).with_commas()} of {call.tested.with_commas()} replies."
+    if call.upsets == 0 {
+      <b>"Call: a sure win"</b>"By {call.strongest.lead} at worst, whatever two seeds follow."
+    } else {
+      <b>"Call: {outcome(call.strongest.lead)}"</b>"At worst. {risk_of(call)}"
+    }
   </p>
+}
+
+fn risk_of(call: Verdict) -> Text {
+  odds = "{call.upsets.with_commas()} of {call.tested.with_commas()} replies would win or tie"
+  if session.setup.opponent is some(rival) and rival.finds_best_reply() {
+    return "{odds}, and the {rival.title} will find the best one."
+  }
+
+  "{odds}."
 }
 
 fn outcome(lead: Int) -> Text {

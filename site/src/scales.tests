@@ -1,6 +1,7 @@
 import test_tabs { css, wait }
 import ./rules/helpers { ironwood, lily, poppy }
-import ./steps { all_but_one, click_plot, close_race, open_game, text_of }
+import ./rules/opponent { Opponent }
+import ./steps { all_but_one, click_plot, close_race, open_game, poppy_rush, text_of }
 
 with test_tabs
 
@@ -10,12 +11,50 @@ test "the worst that the scales warn of really can happen" {
 
   // The 41 bare plots make 820 pairs, and each of a pair can have a poppy or a lily.
   expect tab.texts(css(".pan b"))[1] == "Call: lose by 9"
-  expect tab.has_text(css(".scales"), "You beat 3,234 of 3,280 replies.")
+  expect tab.texts(css(".pan"))[1].ends_with("At worst. 46 of 3,280 replies would win or tie.")
   tab.click("Call the shower")
   tab.click("Let it rain")
   for name in ["C2", "D8"] { click_plot(tab, name) }
   tab.type("Day", "7")
   expect text_of(tab, ".headline") == "Marigold wins by 9"
+}
+
+test "a call that the scales say is a sure win beats the tortoise's best reply" {
+  tab = open_game(poppy_rush(), opponent: :tortoise)
+  wait(1s)
+  expect tab.texts(css(".points"))[0] == "41 : 0"
+  expect tab.texts(css(".pan b"))[1] == "Call: a sure win"
+  expect tab.texts(css(".pan"))[1].ends_with("By 16 at worst, whatever two seeds follow.")
+  tab.click("Call the shower")
+  tab.click("Let it rain")
+  wait(2s)
+  tab.type("Day", "7")
+  expect text_of(tab, ".headline") == "You win by 16"
+}
+
+test "the scales say which opponents will find the best reply, and those do" {
+  (rival, warning) = each(
+    (Opponent.jackrabbit, "."),
+    (:coyote, ", and the Coyote will find the best one."),
+    (:tortoise, ", and the Tortoise will find the best one."),
+  )
+
+  // It's the race in which 46 replies would do, with the opponent going first.
+  tab = open_game(close_race("F5"), opponent: rival, first: :violet)
+  wait(1s)
+  expect tab.texts(css(".pan"))[1].ends_with("46 of 3,280 replies would win or tie{warning}")
+  if rival == :jackrabbit { return }
+  tab.click("Call the shower")
+  tab.click("Let it rain")
+  wait(2s)
+  tab.type("Day", "7")
+  expect text_of(tab, ".headline") == "{rival.title} wins by 9"
+}
+
+test "the bonus is given beside the call button, even with the forecasts off" {
+  tab = open_game(poppy_rush())
+  tab.click("Forecasts")
+  expect not tab.is_visible("Plant or call?") and tab.is_visible("Whoever calls scores 25 points.")
 }
 
 test "the scales dip toward a sure call, and are weighed afresh for the next gardener" {
@@ -24,12 +63,15 @@ test "the scales dip toward a sure call, and are weighed afresh for the next gar
     poppy("B2"), lily("G1"),
   ])
   wait(1s)
-  expect tab.texts(css(".pan b"))[1] == "Call: win by 37"
+  expect tab.texts(css(".pan b"))[1] == "Call: a sure win"
+  expect tab.has_text(css(".scales"), "By 37 at worst")
   expect tab.attribute(css(".beam"), "style") == "rotate: 8deg;"
   click_plot(tab, "G6")
   expect tab.count(css(".pan")) == 0
   wait(1s)
-  expect tab.has_text(css(".scales"), "You beat 0 of")
+
+  // The 39 bare plots make 741 pairs, and marigold has only lilies and ironwoods left.
+  expect tab.has_text(css(".scales"), "At worst. 2,964 of 2,964 replies would win or tie.")
   expect tab.attribute(css(".beam"), "style") == "rotate: -8deg;"
 }
 

@@ -3,7 +3,7 @@ import json
 import test_tabs { BrowserTab, TestColor, css, open_blank_tab }
 import ./paint/layout { Point, center_of }
 import ./rules/game { Move }
-import ./rules/garden { Planting }
+import ./rules/garden { Gardener, Planting }
 import ./rules/helpers { SavedGame, ironwood, lily, named, poppy }
 import ./rules/journal { Setup }
 import ./rules/opponent { Opponent }
@@ -20,12 +20,13 @@ import ./rules/opponent { Opponent }
 pub fn open_game(
   seeds: [Planting],
   opponent: Opponent? = none,
+  first: Gardener = :marigold,
   is_phone: Bool = false,
 ) -> BrowserTab {
   tab = open_blank_tab()
   if is_phone { tab.add_touch_screen() }
   tab.resize(if is_phone { 390 } else { 1366 }, 800)
-  setup = Setup { desert_number: 1, opponent, first: :marigold }
+  setup = Setup { desert_number: 1, opponent, first }
   journal = SavedGame { setup, moves: seeds.map(planting => Move.plant(planting)) }
   tab.store(:local, "game", json.encode(journal))
   tab.visit("/")

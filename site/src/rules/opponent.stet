@@ -19,6 +19,9 @@ pub fn Opponent.dares(self, verdict: Verdict) -> Bool {
   i128(verdict.upsets) * 100 <= i128(verdict.tested) * @daring
 }
 
+// Whether it answers your call with the two seeds that hurt you most.
+pub fn Opponent.finds_best_reply(self) -> Bool { self != :jackrabbit }
+
 // A call comes with the test that it passed, so that the page can tell the player their chances.
 pub type Decision = plant(Planting) | call(Verdict)
 
@@ -86,10 +89,10 @@ fn choose_seed(opponent: Opponent, game: Game, whim: Int) -> Planting {
   proved require not game.has_rained()
   claim game.allows(:plant(result))
 
+  if game.caller is not none and opponent.finds_best_reply() { return best_last_seed(game) }
   var rng = random.new(whim)
   match opponent {
     :jackrabbit => best_by(game, choice => promise(game, choice, :early_call) + rng.below(12))
-    _ if game.caller is not none => best_last_seed(game)
     :coyote => best_by(game, choice => {
       promise(game, choice, :early_call) + promise(game, choice, :full_cloud) + rng.below(6)
     })
