@@ -6,7 +6,7 @@ import ./session
 table manner_of(rival: Opponent) -> Str {
   :jackrabbit => "Easy. Plants in a hurry, and loves to gamble on an early call."
   :coyote     => "Medium. Watches both you and the cloud, and gambles only when it’s losing."
-  :tortoise   => "Hard. Plans all the way to the downpour, and calls only when it can’t lose."
+  :tortoise   => "Hard. Plans for the downpour, looks out for your call, and calls only when it can’t lose."
 }
 
 pub view NewGame(on.close) {

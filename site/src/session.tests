@@ -110,6 +110,14 @@ test "the tortoise calls when nothing can catch it" {
     == "Tortoise called the shower! It tested all 2,223 pairs of seeds you could bury, and none would win or tie."
 }
 
+test "the tortoise's seed doesn't leave you a sure win, and is the same in a browser" {
+  seeds = [ironwood("E5"), ironwood("C4"), poppy("D5"), ironwood("E6"), poppy("E7")]
+  tab = open_game(seeds, opponent: :tortoise)
+  wait(2s)
+  expect text_of(tab, ".news") == "Tortoise buried an ironwood at F2."
+  expect text_of(tab, ".pan b").ends_with("Call: lose by 2")
+}
+
 test "an opponent's saved call is shown with its verdict, and is set aside without one" {
   tab = open_game([])
   tab.store(:local, "game", called_by_jackrabbit)

@@ -3,7 +3,7 @@ import json { Json }
 import random
 import ./game { Game, Move }
 import ./garden { Planting }
-import ./outlook { Weighing, best_by, best_plan, promise, weigh }
+import ./outlook { Weighing, best_by, best_plan, promise, wary_seed, weigh }
 import ./replies { Verdict, can_reply, lead_after, test_call }
 
 // An opponent won't call if more than `daring` percent of your replies would upset it.
@@ -96,7 +96,7 @@ fn choose_seed(opponent: Opponent, game: Game, whim: Int) -> Planting {
     :coyote => best_by(game, choice => {
       promise(game, choice, :early_call) + promise(game, choice, :full_cloud) + rng.below(6)
     })
-    :tortoise => best_plan(game).planting
+    :tortoise => wary_seed(game)
   }
 }
 

@@ -1,6 +1,6 @@
 import ./desert { desert }
 import ./helpers { all_of, ironwood, lily, poppy }
-import ./outlook { Plan }
+import ./outlook { Plan, likely_seeds }
 import ./replies { Reply }
 
 // A move that the rules refuse fails the test.
@@ -77,4 +77,45 @@ test "the stronger opponents answer a call with the best two seeds" {
   game.play(:call)
   for _ in 0..2 { game.play(:plant(choose_seed(opponent, game, 1))) }
   expect game.score().lead_of(:marigold) == verdict.strongest.lead
+}
+
+fn in_first_desert(seeds: [Planting]) -> Game {
+  var game = Game(desert(1), :marigold)
+  for planting in seeds { game.play(:plant(planting)) }
+  game
+}
+
+// What your call would win by at worst, if violet buried this seed.
+fn lead_left_by(game: Game, planting: Planting) -> Int {
+  test_call(game.garden.after(:violet, planting), :marigold).strongest.lead
+}
+
+test "the tortoise passes over its best seed if that would leave you a sure win" {
+  game = in_first_desert([ironwood("E5"), ironwood("C4"), poppy("D5"), ironwood("E6"), poppy("E7")])
+  expect best_plan(game).planting == ironwood("E4") and lead_left_by(game, ironwood("E4")) == 5
+  expect decide(:tortoise, game, each(1, 2)) == :plant(ironwood("F2"))
+  expect lead_left_by(game, ironwood("F2")) <= 0
+}
+
+test "the tortoise plants for an early rain if no seed for the downpour is safe" {
+  game = in_first_desert([
+    ironwood("D4"), ironwood("E4"), ironwood("E6"), ironwood("E7"), ironwood("F2"), ironwood("B3"),
+    poppy("A3"), lily("D3"), poppy("E3"),
+  ])
+  likely = likely_seeds(game)
+  expect likely.size == 13 and likely[..10].all(planting => lead_left_by(game, planting) > 0)
+  expect decide(:tortoise, game, 1) == :plant(poppy("C4")) and lead_left_by(game, poppy("C4")) <= 0
+}
+
+test "the tortoise keeps its best seed if that's safe, if none is, or if you can't call yet" {
+  doomed: List<Planting> = [
+    ironwood("E4"), ironwood("D6"), poppy("D7"), ironwood("C2"), poppy("D3"), ironwood("F3"),
+    poppy("G3"),
+  ]
+  (seeds, is_sure_win_left) =
+    each((doomed, true), (doomed[..6] + [lily("A1")], false), (doomed[..3], false))
+  game = in_first_desert(seeds)
+  best = best_plan(game).planting
+  expect decide(:tortoise, game, 1) == :plant(best)
+  expect (game.buried >= 5 and lead_left_by(game, best) > 0) == is_sure_win_left
 }

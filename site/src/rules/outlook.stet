@@ -1,11 +1,11 @@
-// Judges where planting leads. Unlike the test of a call, all of this is an estimate.
+// Judges where planting leads. Apart from the tests of a call, all of this is an estimate.
 import ./bloom { score_after }
 import ./game { Game }
 import ./garden { Planting, Rain, rain_for }
 import ./replies { Verdict, test_call }
 
-// Whether a gardener plants for the rain that a call would bring, or for the full cloud.
-pub type Aim = early_call | full_cloud
+// Whether a gardener plants for the rain of their own next call, of the rival's, or the full cloud.
+pub type Aim = early_call | rivals_call | full_cloud
 
 // How far ahead the gardener would be with this seed, if no more were buried.
 pub fn promise(game: Game, planting: Planting, aim: Aim) -> Int {
@@ -14,9 +14,12 @@ pub fn promise(game: Game, planting: Planting, aim: Aim) -> Int {
 }
 
 fn rain_aimed_at(game: Game, aim: Aim) -> Rain {
-  // Before a call on the next turn brings rain, each side buries a seed and the rival two more.
-  if aim == :early_call and game.caller is none { return rain_for(game.buried + 4) }
-  rain_for(game.rains_at)
+  match aim {
+    // Before a call on the next turn brings rain, each side buries a seed and the rival two more.
+    :early_call if game.caller is none => rain_for(game.buried + 4)
+    :rivals_call if game.caller is none => rain_for(game.buried + 3)
+    else => rain_for(game.rains_at)
+  }
 }
 
 // The allowed seed that `rating` likes best.
@@ -31,6 +34,7 @@ pub fn best_by(game: Game, rating: fn(Planting) -> Int) -> Planting {
 pub data Plan { planting: Planting, lead: Int }
 
 const plans_played_out = 10
+const early_rain_seeds = 3
 
 // Plays the most promising seeds out to the shower, and keeps the one that ends best.
 pub fn best_plan(game: Game) -> Plan {
@@ -38,14 +42,47 @@ pub fn best_plan(game: Game) -> Plan {
   claim never panics
   claim game.allows(:plant(result.planting))
 
-  var plans = game.garden.choices(game.turn).map(planting => {
-    Plan { planting, lead: promise(game, planting, :full_cloud) }
-  })
+  downpour_plans(game).max_by(plan => plan.lead) else panic("there's always a seed to bury")
+}
 
-  plans.sort_by(plan => -plan.lead)
+fn downpour_plans(game: Game) -> List<Plan> {
+  var plans = ranked(game, :full_cloud)
   plans.truncate(plans_played_out)
   for edit plan in plans { plan.lead = play_out(game, plan.planting) }
-  plans.max_by(plan => plan.lead) else panic("there's always a seed to bury")
+  plans
+}
+
+// Every allowed seed, the most promising first.
+fn ranked(game: Game, aim: Aim) -> List<Plan> {
+  choices = game.garden.choices(game.turn)
+  var plans = choices.map(planting => Plan { planting, lead: promise(game, planting, aim) })
+  plans.sort_by(plan => -plan.lead)
+  plans
+}
+
+// The seeds that end best in the downpour, and then a few more that do best if the rival calls.
+pub fn likely_seeds(game: Game) -> List<Planting> {
+  late = downpour_plans(game).sorted_by(plan => -plan.lead).map(plan => plan.planting)
+  var early =
+    ranked(game, :rivals_call).map(plan => plan.planting).filter(seed => not late.has(seed))
+  early.truncate(early_rain_seeds)
+  late + early
+}
+
+// Whether the rival could answer this seed with a call that no two last seeds would upset.
+fn leaves_a_sure_win(game: Game, planting: Planting) -> Bool {
+  var future = copy game
+  bury(edit future, planting)
+  future.allows(:call) and test_call(future.garden, future.turn).upsets == 0
+}
+
+// The first of the likely seeds that doesn't leave the rival a sure win, unless they all do.
+pub fn wary_seed(game: Game) -> Planting {
+  proved require not game.has_rained()
+  claim game.allows(:plant(result))
+
+  likely = likely_seeds(game)
+  likely.first_where(planting => not leaves_a_sure_win(game, planting)) else likely[0]
 }
 
 // The gardener's final lead, if both then take the most promising seed each turn and nobody calls.
