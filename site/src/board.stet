@@ -3,7 +3,7 @@ import browser
 import ./forecast
 import ./hand
 import ./paint/brush { start_picture }
-import ./paint/layout { Point, plot_under }
+import ./paint/layout { Point, name_size_on, plot_under }
 import ./paint/scene { Scene, paint_scene }
 import ./paint/week { paint_week }
 import ./rules/plots { Plot }
@@ -12,11 +12,13 @@ import ./shower
 
 // The canvas has just as many pixels as it covers, since more would only slow the bloom.
 var pixels_per_unit = 1.0
+var name_size = name_size_on(layout.width)
 
 fn follow_size(canvas: HTMLCanvasElement) {
   ResizeObserver(_ => {
-    @pixels_per_unit =
-      canvas.get_bounding_client_rect().width * window.device_pixel_ratio / layout.width
+    across = canvas.get_bounding_client_rect().width
+    @pixels_per_unit = across * window.device_pixel_ratio / layout.width
+    @name_size = name_size_on(across)
   }).observe(canvas)
 }
 
@@ -67,15 +69,15 @@ fn press_key(event: KeyEvent) {
 
 pub view Board() {
   task repaint {
-    restart on @picture, @pixels_per_unit, shower.is_on, shower.time
+    restart on @picture, @pixels_per_unit, @name_size, shower.is_on, shower.time
 
     await next_draw()
     pen = document.element("canvas#board").get_context("2d") else return
     start_picture(pen, @pixels_per_unit)
     if shower.is_on {
-      paint_week(pen, session.current.garden, shower.sips, shower.time)
+      paint_week(pen, session.current.garden, shower.sips, shower.time, @name_size)
     } else {
-      paint_scene(pen, @picture)
+      paint_scene(pen, @picture, @name_size)
     }
   }
 

@@ -1,6 +1,6 @@
-import test_tabs { BrowserTab, css }
-import ./paint/layout { center_of }
-import ./rules/helpers { lily, named, poppy }
+import test_tabs { BrowserTab, TestColor, css }
+import ./paint/layout { center_of, name_spot }
+import ./rules/helpers { ironwood, lily, named, poppy }
 import ./steps { click_plot, marker_on, on_screen, open_game, pick, point_at_plot, text_of }
 
 with test_tabs
@@ -96,4 +96,25 @@ test "a touch that turns into a scroll buries nothing" {
   tab.finger_down(css("#board"), at.x, at.y)
   tab.cancel_touch()
   expect text_of(tab, ".headline") == "Marigold’s turn"
+}
+
+// The nine rows of pixels that a phone has for the middle of a plot's name, from its foot upward.
+fn rows_of_name(tab: BrowserTab, name: Str) -> List<List<TestColor>> {
+  foot = on_screen(tab, name_spot(named(name)))
+  List.filled_by(9, up => {
+    List.filled_by(9, across => {
+      tab.color_at(css("#board"), foot.x + F64(across - 5), foot.y - F64(up))
+    })
+  })
+}
+
+test "on a phone, a name on the wash is dark and tall, and the deepest hole doesn't touch it" {
+  set_time_limit(120s)
+  tab = open_game([], is_phone: true)
+  bare = rows_of_name(tab, "E4")
+  expect bare.count(row => row.any(pixel => pixel.r < 80)) >= 7
+  tab.close()
+
+  sown = open_game([ironwood("E4"), lily("A1")], is_phone: true)
+  expect marker_on(sown, "E4") == :marigold and rows_of_name(sown, "E4") == bare
 }

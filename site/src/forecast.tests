@@ -37,6 +37,15 @@ test "the drops are those of the chosen rain, in the colors of who would drink t
   expect text_of(tab, ".points") == ""
 }
 
+test "marigold's drop has a dark rim, which sets it off from the loam" {
+  tab = open_game([poppy("D3")])
+  tab.resize(1366, 800, pixel_ratio: 2.0)
+  middle = drop_spot(named("D2"), 0, 2).moved(0.0, 2.0)
+  expect paint_at(tab, middle) == :marigold
+  leftward = List.filled_by(12, step => color_at(tab, middle.moved(-F64(step), 0.0)))
+  expect leftward.any(color => color.r < 80) and leftward[11].r > 190
+}
+
 test "the forecast counts the rival's two last seeds toward the cloud" {
   tab = open_game(poppy_rush() + [lily("A1"), lily("A2"), lily("A3")])
   expect text_of(tab, ".forecast small")

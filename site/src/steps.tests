@@ -1,7 +1,7 @@
 // What the page tests do at the board.
 import json
 import test_tabs { BrowserTab, TestColor, css, open_blank_tab }
-import ./paint/layout { Point, center_of }
+import ./paint/layout { Point, center_of, seed_spot }
 import ./rules/game { Move }
 import ./rules/garden { Gardener, Planting }
 import ./rules/helpers { SavedGame, ironwood, lily, named, poppy }
@@ -69,7 +69,7 @@ pub fn paint_at(tab: BrowserTab, point: Point) -> Paint {
 }
 
 pub fn marker_on(tab: BrowserTab, name: Str) -> Paint {
-  paint_at(tab, center_of(named(name)).moved(-16.0, -8.0))
+  paint_at(tab, seed_spot(named(name)).moved(-16.0, 1.0))
 }
 
 // In a sprinkle each of marigold's poppies leaves one of violet's ironwoods too dry to wake.

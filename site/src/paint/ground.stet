@@ -5,7 +5,7 @@ import ../rules/plots { Plot, plot_name }
 import ./brush {
   Color, Pen, between, blend, curve, outline, oval, polygon, rgb, scatter, trace_path,
 }
-import ./layout { Point, center_of, half_plot, height, horizon, row_height, width }
+import ./layout { Point, center_of, half_plot, height, horizon, name_spot, row_height, width }
 
 const saguaros = [
   (58.0, 322.0, 1.0), (140.0, 250.0, 0.55), (935.0, 300.0, 0.85), (948.0, 778.0, 1.3),
@@ -90,14 +90,24 @@ pub fn paint_plot(pen: Pen, plot: Plot, soil: Soil, wetness: F64, growth: F64) {
     }
   }
 
-  pen.font = "600 11px system-ui, sans-serif"
-  pen.text_align = :center
-  pen.fill_style = top.toward(rgb(0x40200f), 0.42).css()
-  pen.fill_text(plot_name(plot), center.x, center.y - 32.0)
   if soil == :rock {
-    paint_boulder(pen, center.moved(-8.0, 8.0), between(27.0, 34.0, scatter(plot, 6)))
-    paint_boulder(pen, center.moved(22.0, 20.0), 15.0)
+    paint_boulder(pen, center.moved(-8.0, 20.0), between(26.0, 32.0, scatter(plot, 6)))
+    paint_boulder(pen, center.moved(22.0, 28.0), 14.0)
   }
+}
+
+pub const ink = rgb(0x2b1508)
+
+// A pale edge keeps the name clear on dark ground.
+pub fn paint_name(pen: Pen, plot: Plot, size: F64, alpha: F64 = 1.0) {
+  at = name_spot(plot)
+  pen.font = "600 {size}px system-ui, sans-serif"
+  pen.text_align = :center
+  pen.line_width = size / 7.0
+  pen.stroke_style = rgb(0xfff4dc).css(alpha: 0.45 * alpha)
+  pen.stroke_text(plot_name(plot), at.x, at.y, max_width: 38)
+  pen.fill_style = ink.css(alpha: alpha)
+  pen.fill_text(plot_name(plot), at.x, at.y, max_width: 38)
 }
 
 pub const water = rgb(0xb4e2f5)

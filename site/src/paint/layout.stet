@@ -26,10 +26,19 @@ pub fn center_of(plot: Plot) -> Point {
   Point { x: 76.0 + F64(place.column) * half_plot, y: 274.0 + F64(place.row) * row_height }
 }
 
+// A plot has its name at the top. This is the middle of the line that the letters stand on.
+pub fn name_spot(plot: Plot) -> Point { center_of(plot).moved(0.0, -19.0) }
+
+// As the board shrinks, names stay 12 pixels or more until they fill the room above a seed.
+pub fn name_size_on(board_pixels: F64) -> F64 { (12.0 * width / board_pixels).clamp(17.0, 28.0) }
+
+// A seed lies low enough for its hole to clear the name.
+pub fn seed_spot(plot: Plot) -> Point { center_of(plot).moved(0.0, 5.0) }
+
 // A plot's drops lie in an arc below its seed, from left to right.
 pub fn drop_spot(plot: Plot, slot: Int, drop_count: Int) -> Point {
   from_middle = F64(slot) - F64(drop_count - 1) / 2.0
-  center_of(plot).moved(0.0, -3.0).around(0.25 - 0.074 * from_middle, 37.0)
+  center_of(plot).moved(0.0, 3.0).around(0.25 - 0.074 * from_middle, 37.0)
 }
 
 // A plot's flowers spread around it, starting from a different side in each plot.

@@ -7,7 +7,7 @@ import ../rules/plots { Plot }
 import ../rules/soil { Sip }
 import ./blossoms { color_of, paint_blossom, paint_petals, paint_tree }
 import ./brush { Pen, between, blend, curve, outline, oval, ramp, rgb, scatter }
-import ./layout { Point, center_of, flattening, flower_spot, height, horizon, width }
+import ./layout { Point, center_of, flattening, flower_spot, height, horizon, seed_spot, width }
 import ./seeds { paint_marker }
 
 // How far this drop's flower has opened. They start one after another, and all finish by nightfall.
@@ -90,7 +90,7 @@ pub fn paint_flower(pen: Pen, plant: Plant, sip: Sip, slot: Int, crowd: Int, tim
 pub fn paint_sprouting(pen: Pen, plant: Plant, plot: Plot, first_sip: Sip?, time: F64) {
   grown = first_sip.map(sip => opening(sip, time)) else 0.0
   pen.global_alpha = (1.0 - grown) * (1.0 - 0.5 * ramp(time, 5.0, 7.0))
-  paint_marker(pen, plant, center_of(plot))
+  paint_marker(pen, plant, seed_spot(plot))
   pen.global_alpha = 1
   if grown == 0.0 { return }
   if plant.seed == :poppy {

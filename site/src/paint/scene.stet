@@ -7,8 +7,10 @@ import ../rules/plots { Plot, plot_count }
 import ../rules/soil { Sip }
 import ./blossoms { color_of }
 import ./brush { Pen, outline, polygon }
-import ./ground { paint_drop, paint_floor, paint_landmarks, paint_plot, plot_corners, water }
-import ./layout { center_of, drop_spot }
+import ./ground {
+  ink, paint_drop, paint_floor, paint_landmarks, paint_name, paint_plot, plot_corners, water,
+}
+import ./layout { center_of, drop_spot, seed_spot }
 import ./seeds { paint_marker }
 import ./sky { afternoon_sun, cloud_base, gathering_gloom, paint_cloud, paint_sky }
 
@@ -24,7 +26,7 @@ pub data Scene {
   change: Score?,
 }
 
-pub fn paint_scene(pen: Pen, scene: Scene) {
+pub fn paint_scene(pen: Pen, scene: Scene, name_size: F64) {
   gloom = if scene.is_rain_near { gathering_gloom } else { 0.0 }
   paint_sky(pen, afternoon_sun, gloom)
   paint_cloud(pen, cloud_base, F64(scene.buried) / F64(bursting_seeds), gloom)
@@ -37,7 +39,8 @@ pub fn paint_scene(pen: Pen, scene: Scene) {
   if scene.just_planted is some(plot) { paint_rim(pen, plot, "#5b2f17") }
   if scene.cursor is some(plot) { paint_rim(pen, plot, "white") }
   for plot in 0..plot_count {
-    if scene.garden.beds[plot].plant is some(plant) { paint_marker(pen, plant, center_of(plot)) }
+    paint_name(pen, plot, name_size)
+    if scene.garden.beds[plot].plant is some(plant) { paint_marker(pen, plant, seed_spot(plot)) }
     paint_drops(pen, scene, plot)
   }
 
@@ -52,8 +55,10 @@ fn paint_drops(pen: Pen, scene: Scene, plot: Plot) {
     at = drop_spot(plot, slot, count)
     if sips.get(slot) is some(sip) {
       color = color_of(drinker(scene.garden, sip).owner)
-      paint_drop(pen, at, if scene.cursor == sip.plant { 7.6 } else { 6.0 }, color)
-      if scene.cursor == sip.plant { outline(pen, 2.0, "white") }
+      paint_drop(pen, at, if scene.cursor == sip.plant { 7.6 } else { 6.6 }, color)
+
+      // Marigold is as bright as loam, so it takes a rim to set the drop off.
+      outline(pen, 2.0, if scene.cursor == sip.plant { "white" } else { ink.css() })
     } else {
       paint_drop(pen, at, 4.8, water)
     }

@@ -12,14 +12,13 @@ table depth_of(seed: Seed) -> F64 {
 }
 
 // A deeper seed lies in a wider, darker hole.
-pub fn paint_marker(pen: Pen, plant: Plant, center: Point) {
-  at = center.moved(0.0, -9.0)
+pub fn paint_marker(pen: Pen, plant: Plant, at: Point) {
   depth = depth_of(plant.seed)
   oval(
     pen,
-    at.moved(0.0, 2.0),
+    at.moved(0.0, 1.0),
     24.0 + 5.0 * depth,
-    22.0 + 2.0 * depth,
+    21.0 + depth,
     rgb(0x40200f).css(alpha: 0.2 + 0.45 * depth),
   )
   disc(pen, at, 19.5, color_of(plant.owner).css())

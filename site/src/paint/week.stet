@@ -8,7 +8,7 @@ import ../rules/garden { Garden, Rain, rain_for }
 import ../rules/plots { Plot, plot_count }
 import ../rules/soil { Sip }
 import ./brush { Pen, between, outline, ramp, rgb, scatter }
-import ./ground { paint_drop, paint_floor, paint_landmarks, paint_plot, water }
+import ./ground { paint_drop, paint_floor, paint_landmarks, paint_name, paint_plot, water }
 import ./layout { Point, drop_spot, height, horizon, width }
 import ./meadow { opening }
 import ./sky { afternoon_sun, cloud_base, gathering_gloom, paint_cloud, paint_sky }
@@ -16,7 +16,7 @@ import ./sky { afternoon_sun, cloud_base, gathering_gloom, paint_cloud, paint_sk
 // The storm takes the time before day 1, which starts at 0.
 pub const storm_starts = -2.5
 
-pub fn paint_week(pen: Pen, garden: Garden, sips: [Sip], time: F64) {
+pub fn paint_week(pen: Pen, garden: Garden, sips: [Sip], time: F64, name_size: F64) {
   gloom = between(gathering_gloom, 1.0, ramp(time, storm_starts, -1.9)) - ramp(time, -0.6, 0.0)
   wetness = ramp(time, -1.9, -0.6) * (1.0 - 0.55 * ramp(time, 0.0, F64(day_count)))
   paint_weather(pen, garden.seed_count(), gloom, time)
@@ -26,6 +26,9 @@ pub fn paint_week(pen: Pen, garden: Garden, sips: [Sip], time: F64) {
   for plot in 0..plot_count {
     open = sips.filter(sip => sip.from == plot).sum(sip => opening(sip, time))
     paint_plot(pen, plot, garden.beds[plot].soil, wetness, min(open, 1.0) * 0.72 + open * 0.045)
+
+    // A name fades as the flowers grow over it.
+    paint_name(pen, plot, name_size, alpha: 1.0 - 0.7 * min(open, 1.0))
   }
 
   paint_plants(pen, garden, sips, time)
