@@ -5,6 +5,7 @@ import ./desert { desert }
 import ./game { Game, Move }
 import ./garden { Garden, Gardener, Planting }
 import ./opponent { Opponent, decide }
+import ./outlook { weigh }
 import ./plots { Plot }
 import ./replies { Verdict, can_reply, lead_after, test_call }
 
@@ -203,6 +204,22 @@ pub proof fn a_verdict_comes_true(journal: Journal) {
   }
 }
 
+// Whoever calls, person or opponent, gets the bonus and does at least as well as the scales said.
+pub proof fn the_scales_come_true(journal: Journal, at: Int, before: Game) {
+  spec game = journal.game()
+
+  require 0 <= at < journal.moves.size, journal.moves[at] == :call, game.has_rained()
+  require replay(journal.setup, journal.moves[..at]) == before
+
+  claim game.caller == before.turn and before.allows(:call)
+  claim game.score().lead_of(before.turn) >= weigh(before).call.strongest.lead
+
+  // A sure win wins, whatever two seeds follow.
+  claim if weigh(before).call.upsets == 0 { game.score().lead_of(before.turn) > 0 }
+
+  after_the_call(journal.setup.start(), journal.moves, at)
+}
+
 // A game is the one in which the shower was called, with the rival's seeds since then.
 proof fn after_the_call(start: Game, moves: [Move], at: Int) {
   require 0 <= at < moves.size, moves[at] == :call
@@ -215,7 +232,8 @@ proof fn after_the_call(start: Game, moves: [Move], at: Int) {
 
 spec fn is_answered_by(before: Game, answer: [Move], game: Game) -> Bool {
   rival = before.turn.rival()
-  game.caller == before.turn
+  before.allows(:call)
+    and game.caller == before.turn
     and game.turn == rival
     and game.seeds_to_go() == 2 - answer.size
     and match answer {

@@ -3,7 +3,9 @@ import json { Json }
 import random
 import ./game { Game, Move }
 import ./garden { Planting }
-import ./outlook { Weighing, best_by, best_plan, promise, wary_seed, weigh }
+import ./outlook {
+  Weighing, best_by, best_plan, leaves_a_sure_win, likely_seeds, promise, wary_seed, weigh,
+}
 import ./replies { Verdict, can_reply, lead_after, test_call }
 
 // An opponent won't call if more than `daring` percent of your replies would upset it.
@@ -60,6 +62,13 @@ pub fn decide(opponent: Opponent, game: Game, whim: Int) -> Decision {
     }
   }
 
+  // Nor does its seed leave you a sure win, unless all of its likely seeds would.
+  claim if opponent == :tortoise
+      and result is :plant(planting)
+      and leaves_a_sure_win(game, planting) {
+    every likely in likely_seeds(game) { leaves_a_sure_win(game, likely) }
+  }
+
   if game.allows(:call) {
     weighing = weigh(game)
     if prefers_calling(opponent, weighing) { return :call(weighing.call) }
@@ -88,6 +97,7 @@ fn prefers_calling(opponent: Opponent, weighing: Weighing) -> Bool {
 fn choose_seed(opponent: Opponent, game: Game, whim: Int) -> Planting {
   proved require not game.has_rained()
   claim game.allows(:plant(result))
+  claim if opponent == :tortoise and game.caller is none { result == wary_seed(game) }
 
   if game.caller is not none and opponent.finds_best_reply() { return best_last_seed(game) }
   var rng = random.new(whim)

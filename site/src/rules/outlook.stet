@@ -2,7 +2,7 @@
 import ./bloom { score_after }
 import ./game { Game }
 import ./garden { Planting, Rain, rain_for }
-import ./replies { Verdict, test_call }
+import ./replies { Verdict, can_reply, lead_after, test_call }
 
 // Whether a gardener plants for the rain of their own next call, of the rival's, or the full cloud.
 pub type Aim = early_call | rivals_call | full_cloud
@@ -46,6 +46,9 @@ pub fn best_plan(game: Game) -> Plan {
 }
 
 fn downpour_plans(game: Game) -> List<Plan> {
+  proved require not game.has_rained()
+  claim not result.is_empty() and every plan in result { game.allows(:plant(plan.planting)) }
+
   var plans = ranked(game, :full_cloud)
   plans.truncate(plans_played_out)
   for edit plan in plans { plan.lead = play_out(game, plan.planting) }
@@ -54,6 +57,9 @@ fn downpour_plans(game: Game) -> List<Plan> {
 
 // Every allowed seed, the most promising first.
 fn ranked(game: Game, aim: Aim) -> List<Plan> {
+  proved require not game.has_rained()
+  claim not result.is_empty() and every plan in result { game.allows(:plant(plan.planting)) }
+
   choices = game.garden.choices(game.turn)
   var plans = choices.map(planting => Plan { planting, lead: promise(game, planting, aim) })
   plans.sort_by(plan => -plan.lead)
@@ -62,6 +68,9 @@ fn ranked(game: Game, aim: Aim) -> List<Plan> {
 
 // The seeds that end best in the downpour, and then a few more that do best if the rival calls.
 pub fn likely_seeds(game: Game) -> List<Planting> {
+  proved require not game.has_rained()
+  claim not result.is_empty() and every planting in result { game.allows(:plant(planting)) }
+
   late = downpour_plans(game).sorted_by(plan => -plan.lead).map(plan => plan.planting)
   var early =
     ranked(game, :rivals_call).map(plan => plan.planting).filter(seed => not late.has(seed))
@@ -70,7 +79,19 @@ pub fn likely_seeds(game: Game) -> List<Planting> {
 }
 
 // Whether the rival could answer this seed with a call that no two last seeds would upset.
-fn leaves_a_sure_win(game: Game, planting: Planting) -> Bool {
+pub fn leaves_a_sure_win(game: Game, planting: Planting) -> Bool {
+  spec garden = game.garden.after(game.turn, planting)
+  spec rival = game.turn.rival()
+
+  proved require game.allows(:plant(planting))
+
+  claim result
+    == (game.caller is none
+      and 6 <= game.buried + 1 < 16
+      and every first: Planting, second: Planting {
+        if can_reply(garden, rival, first, second) { lead_after(garden, rival, first, second) > 0 }
+      })
+
   var future = copy game
   bury(edit future, planting)
   future.allows(:call) and test_call(future.garden, future.turn).upsets == 0
@@ -79,7 +100,10 @@ fn leaves_a_sure_win(game: Game, planting: Planting) -> Bool {
 // The first of the likely seeds that doesn't leave the rival a sure win, unless they all do.
 pub fn wary_seed(game: Game) -> Planting {
   proved require not game.has_rained()
-  claim game.allows(:plant(result))
+  claim game.allows(:plant(result)) and likely_seeds(game).has(result)
+  claim if leaves_a_sure_win(game, result) {
+    every planting in likely_seeds(game) { leaves_a_sure_win(game, planting) }
+  }
 
   likely = likely_seeds(game)
   likely.first_where(planting => not leaves_a_sure_win(game, planting)) else likely[0]
