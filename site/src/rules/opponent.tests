@@ -79,6 +79,20 @@ test "the stronger opponents answer a call with the best two seeds" {
   expect game.score().lead_of(:marigold) == verdict.strongest.lead
 }
 
+test "they find the best two seeds in any rain, even if the second seed changes it" {
+  (opponent, calls_at) = (each(Opponent.coyote, Opponent.tortoise), each(7, 10, 13, 14, 15))
+  var game = Game(desert(calls_at), :marigold)
+  while game.buried < calls_at {
+    choices = game.garden.choices(game.turn)
+    game.play(:plant(choices[game.buried * 37 % choices.size]))
+  }
+
+  (caller, verdict) = (game.turn, test_call(game.garden, game.turn))
+  game.play(:call)
+  for _ in 0..2 { game.play(:plant(choose_seed(opponent, game, 1))) }
+  expect game.score().lead_of(caller) == verdict.strongest.lead
+}
+
 fn in_first_desert(seeds: [Planting]) -> Game {
   var game = Game(desert(1), :marigold)
   for planting in seeds { game.play(:plant(planting)) }
