@@ -51,8 +51,21 @@ way, on any machine.
 | Coyote | at most 2% would, and it guesses that planting on would lose | the best pair |
 | Tortoise | never | the best pair |
 
-The Tortoise looks out for your call. Of a dozen or so likely seeds, some good for the downpour and
-some for an early rain, it passes over any that would leave you a sure win, unless they all would.
+The Tortoise looks out for your call. Of 13 likely seeds, ten good for the downpour and three for an
+early rain, it passes over any that would leave you a sure win, unless they all would. Its move takes
+about a second in Chromium on the test machine, and took 2.4 at most, when it had to test all 13.
+
+**Of 360 games between the opponents, 224 (62%) ended in a call, and the caller won 93 of those
+(42%)** and tied 7. Before the bonus there were 97 calls, and the caller won 8. The games are `duel` in
+site/src/rules/opponent.tests, for each of the nine pairings in deserts 0 to 39.
+
+| Caller | Calls | Wins |
+|-|-|-|
+| Jackrabbit | 155 | 57 |
+| Coyote | 66 | 33 |
+| Tortoise | 3 | 3 |
+
+Two Tortoises never called in their 40 games. In all, the second to plant won 212, and the first 135.
 
 ### Saved games
 
@@ -60,7 +73,8 @@ The game is saved in the browser after each move. A browser that's killed may lo
 moves.
 
 No old scoring is kept, so a game from before the bonus goes on, or is shown, with it. One whose
-opponent's call no longer passes its test is set aside, and the page says so.
+opponent's call no longer passes its test is set aside, and the page says so. That's any call that an
+opponent made before the bonus, since the worst case that was saved with it is now 25 points short.
 
 ## The rules it keeps
 
@@ -73,6 +87,10 @@ doesn't run out.
   moves. An opponent always comes up with an allowed move, and never panics or hangs.
 - **The same seeds in the same plots of a desert give the same bloom,** whatever their order, whoever
   buried each and whoever called. Each drop scores as in the table above, for the plant's owner.
+- **A called game gives exactly 25 points, once, to the caller alone.** A cloud that bursts gives none.
+  The bonus is added to the flowers' points, and never changes what a plant drinks.
+- **A sure win wins.** Whoever calls, and whatever two seeds follow, the final score with its bonus is
+  no worse for the caller than the worst case that the scales or an opponent worked out.
 - **Plants never drink more whole drops from a plot than its soil holds.** The number of seeds decides
   the rain, which leaves just the drops given above. Whenever a plot's water is shared out, all who
   reach for it drink if it has a drop for each, and otherwise none.
@@ -84,6 +102,8 @@ doesn't run out.
 - **Each opponent calls just when it should.** All three call a sure win. The Jackrabbit also calls if
   at most 1% of your pairs would win or tie, and the Coyote at 2% if it guesses that planting on
   would lose. The Tortoise wins every game that it calls.
+- **The Tortoise's seed leaves you a sure win only if all of its likely seeds would.** Which seeds are
+  likely is only tested.
 - **An opponent's call stays with its test.** A game has a verdict just when the opponent has called.
   It's the true one, and within that opponent's risk. A person's move is refused on the opponent's turn.
 
@@ -117,9 +137,10 @@ These are only tested.
   The claims take those from the code.
 - That session.stet makes the two checks above on a move and on a new game.
 - How well the opponents plant, and their guess at how planting on would end.
+- That the Coyote and the Tortoise answer your call with the best pair, as the scales say they will.
 - The rest of the page: its input, that the opponent is asked to move, the figures and colors that it
-  shows, and that neither a reload nor a replay shows the rain twice. The look of the flowers and the
-  scenery was checked by eye.
+  shows (the bonus among them), and that neither a reload nor a replay shows the rain twice. The look
+  of the flowers and the scenery was checked by eye.
 
 ## The code
 
