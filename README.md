@@ -52,8 +52,10 @@ way, on any machine.
 | Tortoise | never | the best pair |
 
 The Tortoise looks out for your call. Of 13 likely seeds, ten good for the downpour and three for an
-early rain, it passes over any that would leave you a sure win, unless they all would. Its move takes
-about a second in Chromium on the test machine, and took 2.4 at most, when it had to test all 13.
+early rain, it passes over any that would leave you a sure win, unless they all would. In Chromium on
+the test machine its move usually takes under a second. The slowest that was found took 2.6, in a
+made-up position where it had to test all 13 against every kind of seed. It wasn't timed on a
+phone.
 
 **Of 360 games between the opponents, 224 (62%) ended in a call, and the caller won 93 of those
 (42%)** and tied 7. Before the bonus there were 97 calls, and the caller won 8. The games are `duel` in

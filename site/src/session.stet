@@ -10,7 +10,7 @@ import ./rules/replies { Verdict }
 
 const first_visit = Setup { desert_number: 1, opponent: :jackrabbit, first: :marigold }
 
-// The player gets this long to see their own seed land.
+// The player gets this long to see their own seed land, and the opponent thinks meanwhile.
 const opponent_pause = 700ms
 
 live saved = storage.slot("game", Journal(first_visit))
@@ -56,9 +56,10 @@ task play_opponent {
   restart on @saved.value
 
   seen = @saved.value
-  await sleep(opponent_pause)
+  began = Clock.monotonic()
+  next = await worker.run(() => seen.after_opponent())
+  await sleep(max(opponent_pause - (Clock.monotonic() - began), 0s))
 
   // If a worker can't be loaded, it's better to hold up the page for a moment than never to move.
-  next = await worker.run(() => seen.after_opponent()) else seen.after_opponent()
-  save(next)
+  save(next else seen.after_opponent())
 }

@@ -19,6 +19,15 @@ test "the opponent answers a seed, and a click while it thinks does nothing" {
   expect tab.is_disabled("Calling opens in 4 seeds")
 }
 
+test "however quickly the opponent decides, you have time to see your own seed land" {
+  tab = open_game([], opponent: :jackrabbit)
+  click_plot(tab, "D5")
+  wait(600ms)
+  expect text_of(tab, ".news") == "You buried a poppy at D5."
+  wait(200ms)
+  expect text_of(tab, ".news").starts_with("Jackrabbit buried")
+}
+
 test "with the game open in two tabs, the opponent still moves once" {
   tab = open_tab("/")
   other = open_tab("/")
