@@ -40,6 +40,26 @@ would rule out.
 - If a plot hasn't a drop for every plant that reaches it on a day, none of them drinks there.
 - Whoever plants second has an edge, so Play again swaps who starts.
 
+### Matches
+
+New game offers one game or a match. A match is two games in the same desert. For the second the
+ground is bare, the pouches are full, the colors stay, and the other gardener plants first. The higher
+total of both scores, bonuses included, wins the match, and equal totals tie. The page then offers a
+new match, begun by the gardener who didn't begin this one.
+
+The first game is played and judged like a single game. **The second is played for the match.** The
+lead from the first counts in both pans of the scales, in all that an opponent judges, and in "You
+could have won by". So the Tortoise may call a second game that it loses, if it's sure of the match.
+The forecast tiles, the scoreboard and the points for each seed show the one game alone.
+
+**The record** has the matches that you've won, lost and tied against each opponent. It's shown in New
+game and at a match's end. Single games and a friend's matches aren't recorded.
+
+- A match is recorded when its last seed is buried, whether or not anyone watches the bloom.
+- Leaving an unfinished match by New game is a loss once you've buried a seed in it, also between its
+  games. The dialog says so first.
+- A match changes the record once at most, whatever is reloaded, replayed or open in another tab.
+
 ### The opponents
 
 All three call a sure win. An opponent always answers the same moves in the same desert in the same
@@ -73,6 +93,10 @@ Two Tortoises never called in their 40 games. In all, the second to plant won 21
 
 The game is saved in the browser after each move. A browser that's killed may lose the last minute's
 moves.
+
+A match goes on after a reload at any point, and both of its games are checked as it's loaded. One that
+can't be read is set aside and counts for nothing. The record is saved apart from it, and survives. A
+game that was saved before there were matches opens as a single game.
 
 No old scoring is kept, so a game from before the bonus goes on, or is shown, with it. One whose
 opponent's call no longer passes its test is set aside, and the page says so. That's any call that an
