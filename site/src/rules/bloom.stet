@@ -175,6 +175,16 @@ fn reach_as_ironwood(home: Sip, garden: Garden, yesterday: [Sip], edit reaches: 
 
 pub data Score { marigold: Int = 0, violet: Int = 0 }
 
+// No game can score this much, and two such scores add up without overflowing.
+pub const beyond_any_score = 1 << 60
+
+// How far ahead a gardener finished an earlier game, or behind if it's negative.
+pub type Lead = Int where -beyond_any_score <= it <= beyond_any_score
+
+pub spec fn Score.is_possible(self) -> Bool {
+  0 <= @marigold <= beyond_any_score and 0 <= @violet <= beyond_any_score
+}
+
 pub fn Score.of(self, gardener: Gardener) -> Int {
   if gardener == :marigold { @marigold } else { @violet }
 }
@@ -186,6 +196,10 @@ pub fn Score.lead_of(self, gardener: Gardener) -> Int {
   claim result == if gardener == :marigold { @marigold - @violet } else { @violet - @marigold }
 
   @of(gardener) - @of(gardener.rival())
+}
+
+pub fn Score.plus(self, other: Score) -> Score {
+  Score { marigold: @marigold + other.marigold, violet: @violet + other.violet }
 }
 
 // `caller` is none if nobody has called, as when the cloud bursts by itself.

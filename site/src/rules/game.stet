@@ -1,6 +1,6 @@
 // Whose turn it is, what they may do, and when the shower comes.
 import json { Json }
-import ./bloom { Score, final_score }
+import ./bloom { Lead, Score, final_score }
 import ./garden { Garden, Gardener, Planting }
 
 // Nobody may call the shower until this many seeds are buried.
@@ -21,7 +21,11 @@ pub type Game {
   pub readonly buried: Int = 0,
   // The shower falls as soon as this many seeds are buried.
   pub readonly rains_at: Int = bursting_seeds,
+  // In a match's second game, this is how the first ended.
+  pub readonly carried: Score = Score {},
 }
+  claim @carried.is_possible()
+  claim every method { @carried == old @carried }
   claim @buried == @garden.seed_count() and @buried <= @rains_at <= bursting_seeds + 1
   claim if @caller is none { @rains_at == bursting_seeds }
   // Neither the plots nor a pouch can run out. A call at fifteen seeds takes a pouch's last two.
@@ -33,17 +37,18 @@ pub type Game {
     @garden.can_take(@turn, @rains_at - @buried)
   }
 
-pub fn Game.new(garden: Garden, first: Gardener) -> Game {
+pub fn Game.new(garden: Garden, first: Gardener, carried: Score = Score {}) -> Game {
   require garden.seed_count() == 0 and garden.bare_count() > bursting_seeds
+  proved require carried.is_possible()
 
-  Game { garden, turn: first }
+  Game { garden, turn: first, carried }
 }
 
 pub fn Game.seeds_to_go(self) -> Int { @rains_at - @buried }
 
 pub fn Game.has_rained(self) -> Bool { @seeds_to_go() == 0 }
 
-// Once it has rained, this settles who has won.
+// This game's points alone.
 pub fn Game.score(self) -> Score {
   // The caller alone gets 25 points, once, on top of flowers that depend only on the garden.
   claim every gardener: Gardener {
@@ -53,6 +58,17 @@ pub fn Game.score(self) -> Score {
 
   final_score(@garden).with_bonus(@caller)
 }
+
+// Once it has rained, this settles who has won: the match in a second game, and otherwise the game.
+pub fn Game.total(self) -> Score {
+  claim every gardener: Gardener {
+    result.of(gardener) == @carried.of(gardener) + @score().of(gardener)
+  }
+
+  @carried.plus(@score())
+}
+
+pub fn Game.carried_by(self, gardener: Gardener) -> Lead { @carried.lead_of(gardener) }
 
 pub fn Game.allows(self, move: Move) -> Bool { @refusal(move) is none }
 

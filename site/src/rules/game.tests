@@ -62,3 +62,11 @@ test "whenever the call comes, there's a seed to bury until it rains" (
 
   expect game.buried == if calls_at == 16 { 16 } else { calls_at + 2 }
 }
+
+test "a carried score counts in the total, and not in the game's own score" {
+  var game = Game(all_of(:sand), :violet, carried: Score { marigold: 64, violet: 29 })
+  game.play(:plant(poppy("D3")))
+  expect game.score() == Score { violet: 7 }
+  expect game.total() == Score { marigold: 64, violet: 36 }
+  expect (game.carried_by(:marigold), game.carried_by(:violet)) == (35, -35)
+}

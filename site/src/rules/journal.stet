@@ -38,7 +38,9 @@ fn fits_the_call(setup: Setup, moves: [Move], verdict: Verdict?) -> Bool {
   before = replay(setup, moves[..at]) else return false
   if before.turn == :marigold { return verdict is none }
   found = verdict else return false
-  before.allows(:call) and found == test_call(before.garden, :violet) and rival.dares(found)
+  before.allows(:call)
+    and found == test_call(before.garden, :violet, before.carried_by(:violet))
+    and rival.dares(found)
 }
 
 pub fn Journal.new(setup: Setup) -> Journal { Journal { setup } }
@@ -184,12 +186,12 @@ pub proof fn a_verdict_comes_true(journal: Journal) {
 
   // Whatever you then bury, the game ends no worse for the opponent than the verdict said.
   claim if game.has_rained() and journal.verdict is some(verdict) {
-    game.score().lead_of(:violet) >= verdict.strongest.lead
+    game.total().lead_of(:violet) >= verdict.strongest.lead
   }
 
   // The tortoise wins every game that it calls.
   claim if game.has_rained() and journal.setup.opponent == :tortoise and game.caller == :violet {
-    game.score().lead_of(:violet) > 0
+    game.total().lead_of(:violet) > 0
   }
 
   if journal.moves.find(:call) is some(at) {
@@ -198,8 +200,9 @@ pub proof fn a_verdict_comes_true(journal: Journal) {
         and journal.verdict is some(verdict)
         and journal.moves[at + 1..] is [:plant(first), :plant(second)] {
       // The two seeds that were buried are one of the pairs that were tested.
-      prove verdict == test_call(before.garden, :violet)
-      prove lead_after(before.garden, :violet, first, second) >= verdict.strongest.lead
+      carried = before.carried_by(:violet)
+      prove verdict == test_call(before.garden, :violet, carried)
+      prove lead_after(before.garden, :violet, carried, first, second) >= verdict.strongest.lead
     }
   }
 }
@@ -212,10 +215,10 @@ pub proof fn the_scales_come_true(journal: Journal, at: Int, before: Game) {
   require replay(journal.setup, journal.moves[..at]) == before
 
   claim game.caller == before.turn and before.allows(:call)
-  claim game.score().lead_of(before.turn) >= weigh(before).call.strongest.lead
+  claim game.total().lead_of(before.turn) >= weigh(before).call.strongest.lead
 
   // A sure win wins, whatever two seeds follow.
-  claim if weigh(before).call.upsets == 0 { game.score().lead_of(before.turn) > 0 }
+  claim if weigh(before).call.upsets == 0 { game.total().lead_of(before.turn) > 0 }
 
   after_the_call(journal.setup.start(), journal.moves, at)
 }
@@ -234,6 +237,7 @@ spec fn is_answered_by(before: Game, answer: [Move], game: Game) -> Bool {
   rival = before.turn.rival()
   before.allows(:call)
     and game.caller == before.turn
+    and game.carried == before.carried
     and game.turn == rival
     and game.seeds_to_go() == 2 - answer.size
     and match answer {

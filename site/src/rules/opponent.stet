@@ -29,6 +29,9 @@ pub type Decision = plant(Planting) | call(Verdict)
 
 // `whim` seeds the small mistakes that the two weaker opponents make.
 pub fn decide(opponent: Opponent, game: Game, whim: Int) -> Decision {
+  // In a match's second game, every lead below is a lead in the match.
+  spec carried = game.carried_by(game.turn)
+
   require not game.has_rained()
 
   // It always comes up with a move, and one that the rules allow.
@@ -40,24 +43,24 @@ pub fn decide(opponent: Opponent, game: Game, whim: Int) -> Decision {
   claim if result is :call(verdict) {
     game.allows(:call) and every first: Planting, second: Planting {
       if can_reply(game.garden, game.turn, first, second) {
-        lead_after(game.garden, game.turn, first, second) >= verdict.strongest.lead
+        lead_after(game.garden, game.turn, carried, first, second) >= verdict.strongest.lead
       }
     }
   }
 
   // What it tells you is that test's own verdict, with a real reply and the true counts.
-  claim if result is :call(verdict) { verdict == test_call(game.garden, game.turn) }
+  claim if result is :call(verdict) { verdict == test_call(game.garden, game.turn, carried) }
 
   // It calls just when its manner says that it should.
   claim (result is :call(_))
     == (game.allows(:call)
-      and should_call(opponent, test_call(game.garden, game.turn), best_plan(game).lead))
+      and should_call(opponent, test_call(game.garden, game.turn, carried), best_plan(game).lead))
 
   // The tortoise never calls a shower that it could lose or tie.
   claim if opponent == :tortoise and result is :call(_) {
     every first: Planting, second: Planting {
       if can_reply(game.garden, game.turn, first, second) {
-        lead_after(game.garden, game.turn, first, second) > 0
+        lead_after(game.garden, game.turn, carried, first, second) > 0
       }
     }
   }
@@ -114,7 +117,8 @@ fn best_last_seed(game: Game) -> Planting {
   proved require not game.has_rained()
 
   if game.seeds_to_go() == 2 {
-    return test_call(game.garden, game.turn.rival()).strongest.first
+    caller = game.turn.rival()
+    return test_call(game.garden, caller, game.carried_by(caller)).strongest.first
   }
 
   best_by(game, choice => promise(game, choice, :full_cloud))

@@ -1,3 +1,4 @@
+import ./bloom { Score }
 import ./desert { desert }
 import ./helpers { all_of, ironwood, lily, poppy }
 import ./outlook { Plan, likely_seeds }
@@ -73,7 +74,7 @@ test "who gambles depends on the odds, and on how planting would end" {
 test "the stronger opponents answer a call with the best two seeds" {
   opponent = each(Opponent.coyote, Opponent.tortoise)
   var game = far_ahead()
-  verdict = test_call(game.garden, :marigold)
+  verdict = test_call(game.garden, :marigold, 0)
   game.play(:call)
   for _ in 0..2 { game.play(:plant(choose_seed(opponent, game, 1))) }
   expect game.score().lead_of(:marigold) == verdict.strongest.lead
@@ -87,21 +88,25 @@ test "they find the best two seeds in any rain, even if the second seed changes 
     game.play(:plant(choices[game.buried * 37 % choices.size]))
   }
 
-  (caller, verdict) = (game.turn, test_call(game.garden, game.turn))
+  (caller, verdict) = (game.turn, test_call(game.garden, game.turn, 0))
   game.play(:call)
   for _ in 0..2 { game.play(:plant(choose_seed(opponent, game, 1))) }
   expect game.score().lead_of(caller) == verdict.strongest.lead
 }
 
-fn in_first_desert(seeds: [Planting]) -> Game {
-  var game = Game(desert(1), :marigold)
+fn in_first_desert(seeds: [Planting], carried: Score = Score {}) -> Game {
+  var game = Game(desert(1), :marigold, carried: carried)
   for planting in seeds { game.play(:plant(planting)) }
   game
 }
 
 // What your call would win by at worst, if violet buried this seed.
 fn lead_left_by(game: Game, planting: Planting) -> Int {
-  test_call(game.garden.after(:violet, planting), :marigold).strongest.lead
+  test_call(
+    game.garden.after(:violet, planting),
+    :marigold,
+    game.carried_by(:marigold),
+  ).strongest.lead
 }
 
 test "the tortoise passes over its best seed if that would leave you a sure win" {
@@ -132,4 +137,46 @@ test "the tortoise keeps its best seed if that's safe, if none is, or if you can
   best = best_plan(game).planting
   expect decide(:tortoise, game, 1) == :plant(best)
   expect (game.buried >= 5 and lead_left_by(game, best) > 0) == is_sure_win_left
+}
+
+// If violet calls, 46 of 3,280 replies would win or tie this game, and the best wins it by 9.
+fn race_after(first_game: Score) -> Game {
+  seeds = [
+    ironwood("E6"), poppy("D7"), ironwood("C3"), poppy("D3"), ironwood("E4"), ironwood("F4"),
+    poppy("F5"),
+  ]
+  in_first_desert(seeds, carried: first_game)
+}
+
+test "the tortoise calls a second game that it may lose, but only if it's sure of the match" {
+  sure = race_after(Score { marigold: 106, violet: 116 })
+  expect decide(:tortoise, sure, 1) is :call(verdict)
+    and (verdict.tested, verdict.upsets, verdict.strongest.lead) == (3280, 0, 1)
+  expect decide(:tortoise, race_after(Score { marigold: 107, violet: 116 }), 1) is :plant(_)
+}
+
+test "the jackrabbit's risk is that of not winning the match" {
+  expect decide(:jackrabbit, race_after(Score {}), 1) is :plant(_)
+  expect decide(:jackrabbit, race_after(Score { marigold: 108, violet: 116 }), 1) is :call(verdict)
+    and (verdict.upsets, verdict.strongest.lead) == (1, -1)
+}
+
+test "the coyote gambles only if it guesses that planting on would lose the match" {
+  seeds = [
+    ironwood("C2"), poppy("D3"), ironwood("C7"), poppy("D7"), ironwood("F5"), poppy("F4"),
+    lily("A1"),
+  ]
+
+  // It expects to win this game by 19. At these leads, from 1 to 52 of 3,280 pairs would upset it.
+  (behind_by, calls) = each((18, false), (19, false), (20, true), (30, true))
+  game = in_first_desert(seeds, carried: Score { marigold: behind_by })
+  expect best_plan(game).lead == 19 - behind_by
+  expect (decide(:coyote, game, 1) is :call(_)) == calls
+}
+
+test "the tortoise looks out for a call that's sure of the match" {
+  seeds = [ironwood("E5"), ironwood("C4"), poppy("D5"), ironwood("E6"), poppy("E7")]
+  game = in_first_desert(seeds, carried: Score { marigold: 121, violet: 118 })
+  expect lead_left_by(game, ironwood("F2")) == 1
+  expect decide(:tortoise, game, 1) is :plant(planting) and lead_left_by(game, planting) <= 0
 }

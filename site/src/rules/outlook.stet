@@ -7,7 +7,8 @@ import ./replies { Verdict, can_reply, lead_after, test_call }
 // Whether a gardener plants for the rain of their own next call, of the rival's, or the full cloud.
 pub type Aim = early_call | rivals_call | full_cloud
 
-// How far ahead the gardener would be with this seed, if no more were buried.
+// How far ahead the gardener would be with this seed, if no more were buried. It only ranks seeds,
+// so it leaves out a carried lead, which is the same for them all.
 pub fn promise(game: Game, planting: Planting, aim: Aim) -> Int {
   flowers = score_after(rain_aimed_at(game, aim), game.garden.after(game.turn, planting))
   flowers.with_bonus(game.caller).lead_of(game.turn)
@@ -30,7 +31,7 @@ pub fn best_by(game: Game, rating: fn(Planting) -> Int) -> Planting {
   game.garden.choices(game.turn).max_by(rating) else panic("there's always a seed to bury")
 }
 
-// `lead` is how far ahead the gardener expects to finish.
+// `lead` is how far ahead the gardener expects to finish, counting a carried lead.
 pub data Plan { planting: Planting, lead: Int }
 
 const plans_played_out = 10
@@ -82,6 +83,7 @@ pub fn likely_seeds(game: Game) -> List<Planting> {
 pub fn leaves_a_sure_win(game: Game, planting: Planting) -> Bool {
   spec garden = game.garden.after(game.turn, planting)
   spec rival = game.turn.rival()
+  spec carried = game.carried_by(rival)
 
   proved require game.allows(:plant(planting))
 
@@ -89,12 +91,15 @@ pub fn leaves_a_sure_win(game: Game, planting: Planting) -> Bool {
     == (game.caller is none
       and 6 <= game.buried + 1 < 16
       and every first: Planting, second: Planting {
-        if can_reply(garden, rival, first, second) { lead_after(garden, rival, first, second) > 0 }
+        if can_reply(garden, rival, first, second) {
+          lead_after(garden, rival, carried, first, second) > 0
+        }
       })
 
   var future = copy game
   bury(edit future, planting)
-  future.allows(:call) and test_call(future.garden, future.turn).upsets == 0
+  future.allows(:call)
+    and test_call(future.garden, future.turn, future.carried_by(future.turn)).upsets == 0
 }
 
 // The first of the likely seeds that doesn't leave the rival a sure win, unless they all do.
@@ -121,7 +126,7 @@ fn play_out(game: Game, planting: Planting) -> Int {
     bury(edit future, next)
   }
 
-  future.score().lead_of(game.turn)
+  future.total().lead_of(game.turn)
 }
 
 fn bury(edit game: Game, planting: Planting) {
@@ -139,7 +144,11 @@ pub fn weigh(game: Game) -> Weighing {
   require game.allows(:call)
   claim never panics
   claim terminates
-  claim result.plant == best_plan(game) and result.call == test_call(game.garden, game.turn)
+  claim result.plant == best_plan(game)
+    and result.call == test_call(game.garden, game.turn, game.carried_by(game.turn))
 
-  Weighing { plant: best_plan(game), call: test_call(game.garden, game.turn) }
+  Weighing {
+    plant: best_plan(game),
+    call: test_call(game.garden, game.turn, game.carried_by(game.turn)),
+  }
 }

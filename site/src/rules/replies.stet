@@ -1,9 +1,10 @@
 // Tests a call before it's made, by blooming every pair of last seeds that the rival could bury.
 import json { Json }
-import ./bloom { final_score }
+import ./bloom { Lead, final_score }
 import ./garden { Garden, Gardener, Planting }
 
-// `lead` is how far ahead the caller finishes after these two seeds, counting the bonus.
+// `lead` is how far ahead the caller finishes after these two seeds, counting the bonus and any
+// lead that was carried into the game.
 pub data Reply { first: Planting, second: Planting, lead: Int }
 
 // `upsets` counts the tested pairs after which the caller doesn't win.
@@ -15,12 +16,19 @@ pub spec fn can_reply(garden: Garden, caller: Gardener, first: Planting, second:
   garden.allows(rival, first) and garden.after(rival, first).allows(rival, second)
 }
 
-pub fn lead_after(garden: Garden, caller: Gardener, first: Planting, second: Planting) -> Int {
+pub fn lead_after(
+  garden: Garden,
+  caller: Gardener,
+  carried: Lead,
+  first: Planting,
+  second: Planting,
+) -> Int {
   answered = garden.after(caller.rival(), first).after(caller.rival(), second)
-  final_score(answered).with_bonus(caller).lead_of(caller)
+  carried + final_score(answered).with_bonus(caller).lead_of(caller)
 }
 
-pub fn test_call(garden: Garden, caller: Gardener) -> Verdict {
+// `carried` is the caller's lead from a match's first game, and is 0 in any game but a second.
+pub fn test_call(garden: Garden, caller: Gardener, carried: Lead) -> Verdict {
   proved require garden.can_take(caller.rival(), 2)
   claim never panics
   claim terminates
@@ -28,28 +36,28 @@ pub fn test_call(garden: Garden, caller: Gardener) -> Verdict {
   // No two moves, in either order, do better for the rival than the strongest reply.
   claim every first: Planting, second: Planting {
     if can_reply(garden, caller, first, second) {
-      lead_after(garden, caller, first, second) >= result.strongest.lead
+      lead_after(garden, caller, carried, first, second) >= result.strongest.lead
     }
   }
 
   // That reply can really be played, and ends as it says.
-  claim is_real(garden, caller, result.strongest)
+  claim is_real(garden, caller, carried, result.strongest)
   claim (result.upsets == 0) == (result.strongest.lead > 0)
 
   // Each pair of allowed seeds counts once, and is an upset if the caller then doesn't win.
   claim result.tested == last_pairs(garden, caller).size
   claim result.upsets == last_pairs(garden, caller)
-    .count(((first, second)) => lead_after(garden, caller, first, second) <= 0)
+    .count(((first, second)) => lead_after(garden, caller, carried, first, second) <= 0)
 
   proof has_a_reply(garden, caller)
   replies = last_pairs(garden, caller).map(((first, second)) => {
-    Reply { first, second, lead: lead_after(garden, caller, first, second) }
+    Reply { first, second, lead: lead_after(garden, caller, carried, first, second) }
   })
 
   strongest = replies.min_by(reply => reply.lead) else panic("a rival always has two seeds left")
   prove every first: Planting, second: Planting {
     if can_reply(garden, caller, first, second) {
-      lead_after(garden, caller, first, second) >= strongest.lead
+      lead_after(garden, caller, carried, first, second) >= strongest.lead
     }
   } by {
     either_order(garden, caller, first, second)
@@ -97,9 +105,9 @@ fn pairs_starting(garden: Garden, rival: Gardener, first: Planting) -> List<(Pla
     .map(second => (first, second))
 }
 
-pub spec fn is_real(garden: Garden, caller: Gardener, reply: Reply) -> Bool {
+pub spec fn is_real(garden: Garden, caller: Gardener, carried: Lead, reply: Reply) -> Bool {
   can_reply(garden, caller, reply.first, reply.second)
-    and reply.lead == lead_after(garden, caller, reply.first, reply.second)
+    and reply.lead == lead_after(garden, caller, carried, reply.first, reply.second)
 }
 
 proof fn either_order(garden: Garden, caller: Gardener, first: Planting, second: Planting) {

@@ -8,17 +8,17 @@ fn strip() -> Garden {
 }
 
 test "every pair of plots is tested with every pair of seeds" {
-  expect test_call(all_of(:sand), :marigold).tested == (51 * 50 / 2) * 9
+  expect test_call(all_of(:sand), :marigold, 0).tested == (51 * 50 / 2) * 9
 }
 
 test "the last seed of a kind can't be buried twice" {
   garden = sown(all_of(:sand), [], violet: [ironwood("A1"), ironwood("G6")])
-  expect test_call(garden, :marigold).tested == (49 * 48 / 2) * 8
+  expect test_call(garden, :marigold, 0).tested == (49 * 48 / 2) * 8
 }
 
 test "a tie counts as an upset" {
   // Marigold's poppies score 4 each, the ironwood 2 and the call 25. Two lone poppies score only 6.
-  safe = test_call(sown(strip(), [poppy("D1"), ironwood("D2"), poppy("D3")]), :marigold)
+  safe = test_call(sown(strip(), [poppy("D1"), ironwood("D2"), poppy("D3")]), :marigold, 0)
   expect (safe.tested, safe.upsets, safe.strongest.lead) == (9, 0, 29)
   expect (safe.strongest.first, safe.strongest.second) == (poppy("D5"), poppy("D7"))
 
@@ -28,6 +28,13 @@ test "a tie counts as an upset" {
   garden.beds[named("D9")].soil = :wash
   garden.beds[named("D3")].soil = :rock
   garden = sown(garden, [], violet: [lily("D1"), ironwood("D2"), ironwood("D9")])
-  tied = test_call(garden, :marigold)
+  tied = test_call(garden, :marigold, 0)
   expect (tied.tested, tied.upsets, tied.strongest.lead) == (8, 1, 0)
+}
+
+test "a carried lead is added to every reply, and a tied match is an upset" {
+  garden = sown(strip(), [poppy("D1"), ironwood("D2"), poppy("D3")])
+  (carried, upsets, lead) = each((5, 0, 34), (-28, 0, 1), (-29, 1, 0), (-35, 9, -6))
+  verdict = test_call(garden, :marigold, carried)
+  expect (verdict.tested, verdict.upsets, verdict.strongest.lead) == (9, upsets, lead)
 }
