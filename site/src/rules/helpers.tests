@@ -1,7 +1,8 @@
 import json { Json }
 import ./game { Move }
-import ./garden { Bed, Garden, Planting, Soil }
-import ./journal { Setup }
+import ./garden { Bed, Garden, Gardener, Planting, Soil }
+import ./journal { FirstGame, Match, Setup }
+import ./opponent { Opponent }
 import ./plots { Plot, plot_count, plot_name }
 import ./replies { Verdict }
 
@@ -28,6 +29,26 @@ pub fn sown(take ground: Garden, marigold: [Planting], violet: [Planting] = []) 
 // A journal's fields without its rules, so that a test can save any game, or forge one.
 pub data SavedGame { setup: Setup, moves: List<Move>, verdict: Verdict? = none }
 pub SavedGame is Json
+
+pub fn buried(seeds: [Planting]) -> List<Move> { seeds.map(planting => Move.plant(planting)) }
+
+// The moves of a game in which the shower is called after `seeds`.
+pub fn called(seeds: [Planting], answer: [Planting]) -> List<Move> {
+  buried(seeds) + [Move.call] + buried(answer)
+}
+
+// Match number 1, in desert 1.
+pub fn first_game(opponent: Opponent?, first: Gardener, moves: [Move]) -> SavedGame {
+  SavedGame {
+    setup: Setup { desert_number: 1, opponent, first, in_match: Match { number: 1 } },
+    moves,
+  }
+}
+
+pub fn SavedGame.then(self, moves: [Move]) -> SavedGame {
+  in_match = Match { number: 1, first_game: FirstGame { moves: @moves, verdict: @verdict } }
+  SavedGame { setup: Setup { ..@setup, first: @setup.first.rival(), in_match }, moves }
+}
 
 // The jackrabbit has gambled, and you've buried one of your two seeds.
 pub const called_by_jackrabbit =

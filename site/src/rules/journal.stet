@@ -10,8 +10,28 @@ import ./plots { Plot }
 import ./replies { Verdict, can_reply, lead_after, test_call }
 
 // An opponent always plays violet. With none, two people share the page.
-pub data Setup { desert_number: Int, opponent: Opponent?, first: Gardener }
+// `first` plants first in this game.
+pub data Setup { desert_number: Int, opponent: Opponent?, first: Gardener, in_match: Match? = none }
 pub Setup is Json
+
+// `number` tells a match from the others in the record. The first game is kept here during the
+// second, with no setup of its own, so a match can't have two deserts or let a gardener start
+// twice.
+pub data Match { number: Int, first_game: FirstGame? = none }
+pub data FirstGame { moves: List<Move>, verdict: Verdict? }
+
+pub type Stage = single_game | first_game | second_game
+
+pub fn Setup.stage(self) -> Stage {
+  in_match = @in_match else return :single_game
+  if in_match.first_game is none { :first_game } else { :second_game }
+}
+
+// In a second game, this is how the first was set up. Any other game is its own beginning.
+pub fn Setup.at_the_beginning(self) -> Setup {
+  some(Match { number, first_game: some(_) }) = @in_match else return self
+  Setup { ..self, first: @first.rival(), in_match: Match { number } }
+}
 
 // `verdict` is what the opponent found when it tested its call.
 pub type Journal {
@@ -21,6 +41,9 @@ pub type Journal {
 } where replay(setup, moves) is not none
   // This is proved of every journal that the page makes, and tested on each one that it loads.
   claim fits_the_call(@setup, @moves, @verdict)
+  claim if @setup.in_match?.first_game is some(earlier) {
+    fits_the_call(@setup.at_the_beginning(), earlier.moves, earlier.verdict)
+  }
   // No seed or call is ever taken back, and a game that has had its shower stays as it is.
   claim every method {
     @setup == old @setup
@@ -43,11 +66,15 @@ fn fits_the_call(setup: Setup, moves: [Move], verdict: Verdict?) -> Bool {
     and rival.dares(found)
 }
 
-pub fn Journal.new(setup: Setup) -> Journal { Journal { setup } }
+pub fn Journal.new(setup: Setup) -> Journal {
+  proved require setup.stage() != :second_game
+
+  Journal { setup }
+}
 
 pub fn Journal.game(self) -> Game {
   claim never panics
-  claim @setup.start() returns _ and played(@setup.start(), @moves) == result
+  claim @setup.start() is some(start) and played(start, @moves) == result
   claim is_sown_by(@moves, desert(@setup.desert_number), result.garden)
 
   replay(@setup, @moves) else panic("a journal has only moves that were allowed")
@@ -100,12 +127,29 @@ pub fn Journal.move_on_to(edit self, next: Journal) {
   if next.follows(self) { self = next }
 }
 
-pub fn Journal.is_under_way(self) -> Bool { not @moves.is_empty() and not @game().has_rained() }
+pub fn Journal.is_between_games(self) -> Bool {
+  @setup.stage() == :first_game and @game().has_rained()
+}
+
+// A single game has had its shower, or a match has had both.
+pub fn Journal.is_over(self) -> Bool { @setup.stage() != :first_game and @game().has_rained() }
+
+pub fn Journal.is_under_way(self) -> Bool {
+  (@setup.stage() == :second_game or not @moves.is_empty()) and not @is_over()
+}
 
 // `seen` is the game that the player was looking at. Returns whether the new one was begun.
 pub fn start_over(edit saved: Journal, seen: Journal, setup: Setup) -> Bool {
-  // It's refused just when it would end a game with moves that the player hasn't seen.
-  claim result == old (saved == seen or saved.moves.is_empty() or saved.game().has_rained())
+  proved require setup.stage() != :second_game
+
+  // It's refused just when it would end a game or a match with moves that the player hasn't seen.
+  claim result
+    == old (saved == seen or match saved.setup.stage() {
+      :single_game => saved.moves.is_empty() or saved.game().has_rained()
+      :first_game => saved.moves.is_empty()
+      :second_game => saved.game().has_rained()
+    })
+
   claim if result { saved.setup == setup and saved.moves.is_empty() } else { saved == old saved }
 
   if saved.is_under_way() and saved != seen { return false }
@@ -113,20 +157,51 @@ pub fn start_over(edit saved: Journal, seen: Journal, setup: Setup) -> Bool {
   true
 }
 
-fn Setup.start(self) -> Game { Game(desert(@desert_number), @first) }
+// Returns whether it was begun, which it is only from the end of the first game that was `seen`.
+pub fn start_second_game(edit saved: Journal, seen: Journal) -> Bool {
+  claim result == old (saved == seen and saved.is_between_games())
+  claim result or saved == old saved
+
+  if saved != seen or not saved.is_between_games() { return false }
+  Journal { setup, moves, verdict } = seen
+  number = setup.in_match?.number else panic("only a match has two games")
+  in_match = Match { number, first_game: FirstGame { moves, verdict } }
+  saved = Journal { setup: Setup { ..setup, first: setup.first.rival(), in_match } }
+  true
+}
+
+// It's none for a second game whose first wasn't played to its shower by the rules.
+fn Setup.start(self) -> Game? {
+  claim never panics
+
+  ground = desert(@desert_number)
+  earlier = @in_match?.first_game else return Game(ground, @first)
+  ended = try play_all(Game(ground, @first.rival()), earlier.moves)
+  if not ended.has_rained() { return none }
+  Game(ground, @first, carried: ended.score())
+}
 
 fn replay(setup: Setup, moves: [Move]) -> Game? {
   claim never panics
-  claim setup.start() returns _ and result == played(setup.start(), moves)
+  claim if setup.start() is some(start) { result == played(start, moves) } else { result is none }
   claim if result is some(game) { is_sown_by(moves, desert(setup.desert_number), game.garden) }
 
-  var game = setup.start()
+  play_all(try setup.start(), moves)
+}
+
+fn play_all(start: Game, moves: [Move]) -> Game? {
+  proved require start.buried == 0
+  claim never panics
+  claim result == played(start, moves)
+  claim if result is some(game) { is_sown_by(moves, start.garden, game.garden) }
+
+  var game = copy start
   for done, move in moves {
-    invariant played(setup.start(), moves[..done]) == game
-    invariant is_sown_by(moves[..done], desert(setup.desert_number), game.garden)
+    invariant played(start, moves[..done]) == game
+    invariant is_sown_by(moves[..done], start.garden, game.garden)
 
     game.play(move) catch _ {
-      prove every later in done + 1..=moves.size { played(setup.start(), moves[..later]) is none }
+      prove every later in done + 1..=moves.size { played(start, moves[..later]) is none }
       return none
     }
   }
@@ -134,7 +209,7 @@ fn replay(setup: Setup, moves: [Move]) -> Game? {
   game
 }
 
-// This is `replay` from the last move back, which is how a journal grows.
+// This is `play_all` from the last move back, which is how a journal grows.
 spec fn played(start: Game, moves: [Move]) -> Game? {
   claim if result is some(game) {
     (game.caller is none) == (start.caller is none and not moves.has(:call))
@@ -194,8 +269,8 @@ pub proof fn a_verdict_comes_true(journal: Journal) {
     game.total().lead_of(:violet) > 0
   }
 
-  if journal.moves.find(:call) is some(at) {
-    after_the_call(journal.setup.start(), journal.moves, at)
+  if journal.setup.start() is some(start) and journal.moves.find(:call) is some(at) {
+    after_the_call(start, journal.moves, at)
     if replay(journal.setup, journal.moves[..at]) is some(before)
         and journal.verdict is some(verdict)
         and journal.moves[at + 1..] is [:plant(first), :plant(second)] {
@@ -220,7 +295,7 @@ pub proof fn the_scales_come_true(journal: Journal, at: Int, before: Game) {
   // A sure win wins, whatever two seeds follow.
   claim if weigh(before).call.upsets == 0 { game.total().lead_of(before.turn) > 0 }
 
-  after_the_call(journal.setup.start(), journal.moves, at)
+  if journal.setup.start() is some(start) { after_the_call(start, journal.moves, at) }
 }
 
 // A game is the one in which the shower was called, with the rival's seeds since then.

@@ -1,6 +1,7 @@
 import json
 import random
-import ./helpers { SavedGame, called_by_jackrabbit, poppy }
+import ./bloom { Score }
+import ./helpers { SavedGame, buried, called_by_jackrabbit, first_game, poppy }
 
 fn sown_at_random(number: Int, count: Int) -> List<Move> {
   var rng = random.new(number), moves = List<Move>()
@@ -77,4 +78,63 @@ test "a person can't break a rule, or move for the opponent" {
   planted = fresh.after(:plant(poppy("D5"))) else panic("D5 is bare")
   expect planted.game().allows(:plant(poppy("A1"))) and planted.after(:plant(poppy("A1"))) is none
   expect planted.after_opponent().game().turn == :marigold
+}
+
+fn load(saved: SavedGame) -> Journal? { json.try_decode<Journal>(json.encode(saved)) }
+
+fn loaded(saved: SavedGame) -> Journal { load(saved) else panic("it keeps the rules") }
+
+// The jackrabbit called, and won by 9.
+fn called_first_game() -> SavedGame {
+  single = json.decode<SavedGame>(called_by_jackrabbit)
+  moves = single.moves + [Move.plant(poppy("C2"))]
+  SavedGame { ..first_game(:jackrabbit, :marigold, moves), verdict: single.verdict }
+}
+
+test "the second game has the same desert, bare, with the other gardener first" {
+  seen = loaded(called_first_game())
+  var saved = copy seen
+  expect start_second_game(edit saved, seen)
+  game = saved.game()
+  expect game.garden == desert(1) and game.turn == :violet and saved.verdict is none
+  expect game.carried == seen.game().score() and game.carried_by(:violet) == 9
+  expect game.score() == Score {}
+  expect saved.setup.at_the_beginning() == seen.setup
+  expect json.decode<Journal>(json.encode(saved)) == saved
+}
+
+test "the second game begins only from the end of the first one that was seen" {
+  between = called_first_game()
+  (newest, seen) = each<(SavedGame, SavedGame?)>(
+    (first_game(none, :marigold, buried([poppy("D5")])), none),
+    (SavedGame { ..between, setup: Setup { ..between.setup, in_match: none } }, none),
+    (between.then([]), none),
+    (between.then(buried([poppy("D5")])), some(between)),
+    (first_game(none, :marigold, sown_at_random(1, 16)), some(between)),
+  )
+  var saved = loaded(newest)
+  expect not start_second_game(edit saved, loaded(seen else newest)) and saved == loaded(newest)
+}
+
+test "a match that wasn't seen can't be ended between its games or in its second" {
+  newest = loaded(each(called_first_game(), called_first_game().then([])))
+  fresh = Setup { desert_number: 2, opponent: none, first: :marigold }
+  var saved = copy newest
+  expect not start_over(edit saved, Journal(fresh), fresh) and saved == newest
+  expect start_over(edit saved, newest, fresh) and saved == Journal(fresh)
+}
+
+test "a second game doesn't load unless its first is finished, and would load itself" {
+  var earlier = called_first_game()
+  expect load(earlier.then([])) is not none
+  match each(0..6) {
+    0 => earlier.moves.truncate(9)
+    1 => earlier.moves[9] = earlier.moves[8]
+    2 => earlier.moves.push(:plant(poppy("G6")))
+    3 => earlier.verdict = none
+    4 => earlier.verdict = earlier.verdict.map(verdict => Verdict { ..verdict, upsets: 14 })
+    else => earlier.setup.opponent = :tortoise
+  }
+
+  expect load(earlier.then([])) is none
 }
