@@ -27,6 +27,9 @@ main > header {
 
 h1 { margin: 0 auto 0 0; font-size: 1.7rem; font-style: italic; font-weight: 500; color: #f6dcaa }
 
+.standing { margin: 0 0.75rem 0 0; font-size: 0.875rem }
+.standing b { color: #f6dcaa }
+
 #board {
   display: block;
   width: min(100%, (100svh - 1rem) * 1000 / 810);
@@ -125,6 +128,8 @@ aside h3 small { font: 0.8rem var(--font-sans); color: var(--muted-foreground) }
 .playback { display: flex; align-items: center; gap: 0.75rem; white-space: nowrap; font-variant-numeric: tabular-nums }
 .playback input { flex: 1; min-width: 0 }
 
+.totals tbody tr:last-child { font-weight: 700 }
+
 /* Dialogs */
 
 dialog h2 { font-size: 1.5rem }
@@ -146,6 +151,7 @@ dialog h3 { margin-top: 1rem; font-size: 1.15rem }
   main { grid-template-columns: minmax(0, 1fr); padding: 0.5rem 0.75rem }
   main > header > label { margin-inline-end: auto }
   h1 { flex-basis: 100% }
+  .standing { order: 1; flex-basis: 100%; margin: 0 }
   .caption { min-height: 3lh }
   aside { gap: 0.75rem }
   .scales p { min-height: 6.6rem }

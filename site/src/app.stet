@@ -12,12 +12,20 @@ import ./pouch { Pouch }
 import ./scales { Scales }
 import ./session
 import ./shower
+import ./standing { Standing }
 import ./status { Status }
 
 // These cover every handler and task. A game changes only through `session.save`, which adds at
 // most one allowed move, and only the two views that offer a new game can replace it.
-claim never uses Storage.set except [session.save, session.start, ForecastSwitch]
+claim never uses Storage.set except [
+  session.save,
+  session.start,
+  session.start_second_game,
+  ForecastSwitch,
+]
+
 claim never uses session.start except [NewGame, Harvest]
+claim never uses session.start_second_game except [Harvest]
 
 // The opponent's moves come from its own task, and a person calls only after saying yes to it.
 claim never uses session.save except [session.play, session.play_opponent]
@@ -37,6 +45,7 @@ view Page() {
   <main class="dark" on.keydown={keys.press(event)}>
     <header>
       <h1>"Call the One Shower"</h1>
+      <Standing/>
       <ForecastSwitch/>
       <button on.click={@shows_guide = true}>"How to play"</button>
       <button on.click={@is_setting_up = true}>"New game"</button>

@@ -4,6 +4,7 @@ import ./rules/bloom { day_count, drinker, ironwood_wakes, last_poppy_day, score
 import ./rules/garden { Gardener, Seed, rain_for }
 import ./session { name_of }
 import ./shower
+import ./standing { ahead }
 
 pub view Days() {
   live points = score(session.current.garden, shower.sips_so_far).with_bonus(session.current.caller)
@@ -40,10 +41,12 @@ pub view Days() {
 fn headline() -> Text {
   if shower.time <= 0.0 { return "The one shower" }
   if shower.time < F64(day_count) { return "Day {shower.day}" }
-  lead = session.current.score().lead_of(:marigold)
-  if lead == 0 { return "A tie" }
-  if lead > 0 and session.setup.opponent is not none { return "You win by {lead}" }
-  "{name_of(if lead > 0 { :marigold } else { :violet })} wins by {lead.abs()}"
+  lead = session.current.total().lead_of(:marigold)
+  if lead == 0 {
+    return if session.stage == :second_game { "The match is a tie" } else { "A tie" }
+  }
+
+  "{ahead(lead, "win")}{session.the_match} by {lead.abs()}"
 }
 
 fn news() -> Text {

@@ -3,8 +3,10 @@ import fields
 import extra/data_table
 import ./rules/bloom { Score, drinker, score }
 import ./rules/garden { Seed }
+import ./rules/journal { Setup, Stage }
 import ./session { name_of }
 import ./shower
+import ./standing { Totals }
 import ./status { in_words }
 
 pub data Crop { source: Text, marigold: Int, violet: Int }
@@ -38,14 +40,22 @@ pub view Harvest() {
 
   <data_table.Table table={@table} label="Where the points came from" cards={false}/>
   if shower.is_settled {
+    if session.stage == :second_game { <Totals/> }
     <Hindsight/>
-    <button
-      class="primary big"
-      on.click={session.start(session.setup.opponent, session.setup.first.rival())}
-    >
-      "Play again in a new desert"
-    </button>
+    <button class="primary big" on.click={go_on()}>{next_up(session.stage)}</button>
   }
+}
+
+table next_up(stage: Stage) -> Str {
+  :single_game => "Play again in a new desert"
+  :first_game  => "Play the second game"
+  :second_game => "New match in a new desert"
+}
+
+fn go_on() {
+  if session.stage == :first_game { return session.start_second_game() }
+  Setup { opponent, first, .. } = session.setup.at_the_beginning()
+  session.start(opponent, first.rival(), session.stage == :second_game)
 }
 
 // If the opponent got away with a gamble, this shows the reply that would have beaten it.

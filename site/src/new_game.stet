@@ -1,4 +1,4 @@
-// The dialog that sets up a game.
+// The dialog that sets up a game or a match.
 import widgets/dialog
 import ./rules/opponent { Opponent }
 import ./session
@@ -11,10 +11,11 @@ table manner_of(rival: Opponent) -> Str {
 
 pub view NewGame(on.close) {
   var rival = session.setup.opponent
-  var goes_first = session.setup.first == :marigold
+  var goes_first = session.setup.at_the_beginning().first == :marigold
+  var is_match = session.stage != :single_game
 
   fn begin() {
-    session.start(@rival, if @goes_first { :marigold } else { :violet })
+    session.start(@rival, if @goes_first { :marigold } else { :violet }, @is_match)
     on.close()
   }
 
@@ -37,12 +38,20 @@ pub view NewGame(on.close) {
           on.click={@rival = none}
         />
       </div>
+      <div class="segmented" role="group" aria-label="How many games">
+        <button type="button" aria-pressed={not @is_match} on.click={@is_match = false}>
+          "One game"
+        </button>
+        <button type="button" aria-pressed={@is_match} on.click={@is_match = true}>
+          "A match of two"
+        </button>
+      </div>
       <label>
         <input type="checkbox" checked={edit @goes_first}/>
         if @rival is none { "Marigold plants first" } else { "I plant first" }
       </label>
       if session.is_under_way {
-        <p class="muted">"This ends the game that you’re playing."</p>
+        <p class="muted">{warning()}</p>
       }
       <footer>
         <button type="button" on.click={on.close()}>"Cancel"</button>
@@ -50,6 +59,10 @@ pub view NewGame(on.close) {
       </footer>
     </form>
   </dialog.Dialog>
+}
+
+fn warning() -> Text {
+  "This ends the {if session.stage == :single_game { "game" } else { "match" }} that you’re playing."
 }
 
 view Rival(title: Str, manner: Str, ...button) {

@@ -1,10 +1,10 @@
-// The game that's being played. It's saved in the browser after every move.
+// The game or match that's being played. It's saved in the browser after every move.
 import storage
 import worker
 import widgets/toasts
 import ./rules/game { Move }
 import ./rules/garden { Gardener }
-import ./rules/journal { Journal, Setup, start_over }
+import ./rules/journal { Journal, Match, Setup, start_over }
 import ./rules/opponent { Opponent }
 import ./rules/replies { Verdict }
 
@@ -16,6 +16,7 @@ const opponent_pause = 700ms
 live saved = storage.slot("game", Journal(first_visit))
 
 pub live setup = @saved.value.setup
+pub live stage = @setup.stage()
 pub live moves = @saved.value.moves
 pub live opponent_verdict = @saved.value.verdict
 pub live current = @saved.value.game()
@@ -27,6 +28,9 @@ pub live player: Gardener = if @setup.opponent is none { @current.turn } else { 
 pub live can_play = not @current.has_rained() and @current.turn == @player
 pub live is_opponents_turn = @saved.value.is_opponents_turn()
 
+// This follows "win" or "lose" wherever the page judges a second game.
+pub live the_match: Text = if @stage == :second_game { " the match" } else { "" }
+
 pub fn name_of(gardener: Gardener) -> Text {
   match (gardener, @setup.opponent) {
     (:marigold, none) => "Marigold"
@@ -36,11 +40,19 @@ pub fn name_of(gardener: Gardener) -> Text {
   }
 }
 
-pub fn start(rival: Opponent?, first: Gardener) {
+pub fn start(rival: Opponent?, first: Gardener, is_match: Bool) {
   seen = @saved.value
-  fresh = Setup { desert_number: Random.below(1_000_000), opponent: rival, first }
+  in_match: Match? = if is_match { Match { number: 1 } } else { none }
+  fresh = Setup { desert_number: Random.below(1_000_000), opponent: rival, first, in_match }
   if not @saved.change(newest => start_over(edit newest, seen, fresh)) {
     toasts.show("This game is under way in another tab. To end it, choose New game.")
+  }
+}
+
+pub fn start_second_game() {
+  seen = @saved.value
+  if not @saved.change(newest => journal.start_second_game(edit newest, seen)) {
+    toasts.show("Another tab has moved on from that game.")
   }
 }
 
@@ -49,7 +61,7 @@ pub fn play(move: Move) {
 }
 
 // The move is dropped if another tab has changed the game since this one last heard.
-fn save(next: Journal) { @saved.change(journal => journal.move_on_to(next)) }
+fn save(next: Journal) { @saved.change(newest => newest.move_on_to(next)) }
 
 task play_opponent {
   run while @is_opponents_turn

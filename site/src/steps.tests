@@ -2,11 +2,11 @@
 import json
 import test_tabs { BrowserTab, TestColor, css, open_blank_tab }
 import ./paint/layout { Point, center_of, seed_spot }
-import ./rules/game { Move }
 import ./rules/garden { Gardener, Planting }
-import ./rules/helpers { SavedGame, ironwood, lily, named, poppy }
+import ./rules/helpers { SavedGame, buried, called, first_game, ironwood, lily, named, poppy }
 import ./rules/journal { Setup }
 import ./rules/opponent { Opponent }
+import ./rules/plots { plot_name }
 
 // The tests use desert 1, where "." is sand, "l" is loam, "w" is the wash and "#" is rock.
 //
@@ -23,11 +23,14 @@ pub fn open_game(
   first: Gardener = :marigold,
   is_phone: Bool = false,
 ) -> BrowserTab {
+  setup = Setup { desert_number: 1, opponent, first }
+  open_saved(SavedGame { setup, moves: buried(seeds) }, is_phone: is_phone)
+}
+
+pub fn open_saved(journal: SavedGame, is_phone: Bool = false) -> BrowserTab {
   tab = open_blank_tab()
   if is_phone { tab.add_touch_screen() }
   tab.resize(if is_phone { 390 } else { 1366 }, 800)
-  setup = Setup { desert_number: 1, opponent, first }
-  journal = SavedGame { setup, moves: seeds.map(planting => Move.plant(planting)) }
   tab.store(:local, "game", json.encode(journal))
   tab.visit("/")
   tab.set_frame_rate(2)
@@ -51,6 +54,13 @@ pub fn click_plot(tab: BrowserTab, name: Str) {
 }
 
 pub fn pick(tab: BrowserTab, title: Str) { tab.click(css(".tile b", text: title)) }
+
+pub fn bury(tab: BrowserTab, seeds: [Planting]) {
+  for planting in seeds {
+    pick(tab, planting.seed.title)
+    click_plot(tab, plot_name(planting.plot))
+  }
+}
 
 pub fn text_of(tab: BrowserTab, selector: Str) -> Text { tab.texts(css(selector)).join(" | ") }
 
@@ -115,11 +125,25 @@ pub fn all_but_one() -> List<Planting> {
   ]
 }
 
+pub fn the_six() -> List<Planting> {
+  [ironwood("E4"), lily("E3"), poppy("A3"), poppy("D8"), lily("A1"), lily("A6")]
+}
+
+// A match's first game between friends, which marigold called and won 64 to 29.
+pub fn won_by_35() -> SavedGame {
+  first_game(none, :marigold, called(the_six(), [ironwood("C7"), ironwood("C8")]))
+}
+
+// A match's first game, which the opponent began and you ended with a lily.
+pub fn ended_at(last_lily: Str, rival: Opponent) -> SavedGame {
+  first_game(rival, :violet, buried(all_but_one() + [lily(last_lily)]))
+}
+
 // In the sprinkle, marigold's ironwood drinks 1, 5 and 11 drops for 34 points, and the poppy on
 // sand drinks 1 and 4. Violet's lily in the shade drinks 3 for 15, and the poppy drinks 1, 7 and 6.
 // The other lilies have no shade, and marigold has 25 for the call.
 pub fn start_shower() -> BrowserTab {
-  tab = open_game([ironwood("E4"), lily("E3"), poppy("A3"), poppy("D8"), lily("A1"), lily("A6")])
+  tab = open_game(the_six())
   tab.click("Call the shower")
   tab.click("Let it rain")
 

@@ -1,0 +1,99 @@
+import json
+import test_tabs { BrowserTab, css, open_tab, wait }
+import ./rules/helpers { SavedGame, buried, called, first_game, ironwood, poppy }
+import ./steps { bury, click_plot, ended_at, one_way_out, open_saved, text_of, the_six, won_by_35 }
+
+with test_tabs
+
+fn call_and_answer(tab: BrowserTab) {
+  tab.click("Call the shower")
+  tab.click("Let it rain")
+  bury(tab, [ironwood("C7"), ironwood("C8")])
+}
+
+fn saved_in(tab: BrowserTab) -> SavedGame {
+  json.decode<SavedGame>(tab.stored(:local, "game") else panic("a game has been saved"))
+}
+
+test "a first visit is one game, and New game offers a match" {
+  tab = open_tab("/")
+  expect text_of(tab, ".standing") == ""
+  tab.click("New game")
+  tab.click("A match of two")
+  tab.click("Start")
+  expect text_of(tab, ".standing") == "Match: game 1 of 2."
+  click_plot(tab, "D5")
+  tab.click("New game")
+  expect tab.attribute("A match of two", "aria-pressed") == "true"
+  tab.click("One game")
+  tab.click("Start")
+  expect text_of(tab, ".standing") == ""
+}
+
+test "two friends play the same game from each side, and tie the match" {
+  set_time_limit(120s)
+  tab = open_saved(first_game(none, :marigold, buried(the_six())))
+  call_and_answer(tab)
+  expect text_of(tab, ".headline") == "The one shower"
+    and not tab.is_visible("Play the second game")
+  tab.type("Day", "7")
+  for _ in 0..2 {
+    wait(2s)
+    expect text_of(tab, ".headline") == "Marigold wins by 35"
+    expect text_of(tab, ".scoreboard dd") == "64 | 29"
+    expect text_of(tab, ".standing") == "Match: game 1 of 2."
+    expect text_of(tab, ".big") == "Play the second game"
+    tab.reload()
+  }
+
+  tab.click("Play the second game")
+  tab.click("Forecasts")
+  expect saved_in(tab) == won_by_35().then([])
+  expect text_of(tab, ".headline") == "Violet’s turn" and tab.is_visible("bursts in 16 seeds")
+  expect text_of(tab, ".pouch span") == "Poppy ×4 | Ghost lily ×3 | Ironwood ×3"
+  expect text_of(tab, ".standing") == "Match: game 2 of 2. Marigold leads by 35 from game 1."
+  bury(tab, the_six())
+  call_and_answer(tab)
+  expect text_of(tab, ".headline") == "The one shower" and text_of(tab, ".totals td") == ""
+  expect text_of(tab, ".scoreboard dd") == "0 | 25"
+  tab.type("Day", "7")
+  for _ in 0..2 {
+    expect text_of(tab, ".headline") == "The match is a tie"
+    expect text_of(tab, ".scoreboard dd") == "29 | 64"
+    expect text_of(tab, ".totals td") == "Game 1 | 64 | 29 | Game 2 | 29 | 64 | Total | 93 | 93"
+    expect text_of(tab, ".standing") == "Match: game 2 of 2. Marigold led by 35 after game 1."
+    tab.reload()
+  }
+
+  // Marigold began that match, so Violet begins the next.
+  tab.click("New match in a new desert")
+  expect text_of(tab, ".standing") == "Match: game 1 of 2."
+  expect text_of(tab, ".headline") == "Violet’s turn" and saved_in(tab).setup.desert_number != 1
+}
+
+test "the second game says who carries the lead, if anyone does" {
+  (earlier, words) = each(
+    (ended_at("C7", :coyote), "You lead by 3 from game 1."),
+    (ended_at("A4", :coyote), "Coyote leads by 10 from game 1."),
+    (
+      first_game(none, :marigold, called(one_way_out(), [poppy("E5"), poppy("F6")])),
+      "Game 1 was a tie, so nobody carries a lead.",
+    ),
+  )
+  expect text_of(open_saved(earlier.then([])), ".standing") == "Match: game 2 of 2. {words}"
+}
+
+test "a tab that's behind can't restart or wipe a second game" {
+  tab = open_saved(won_by_35())
+  newest = won_by_35().then(buried(the_six()[..each(0, 2)]))
+  tab.store(:local, "game", json.encode(newest), is_heard: false)
+  if each(true, false) {
+    tab.click("Play the second game")
+  } else {
+    tab.click("New game")
+    expect tab.is_visible("This ends the match that you’re playing.")
+    tab.click("Start")
+  }
+
+  expect saved_in(tab) == newest and text_of(tab, ".standing b") == "Match: game 2 of 2."
+}
