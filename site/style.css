@@ -91,6 +91,7 @@ aside p { font-size: 0.875rem; line-height: 1.4; color: var(--muted-foreground) 
 .scales > :not(.pan) { grid-column: 1 / -1 }
 /* There's room for the longest warning, so that the button doesn't move when it comes. */
 .scales p { min-height: 5.4rem; text-align: center }
+.scales.for-match p { min-height: 6.7rem }
 .scales .bonus { text-align: center; color: var(--muted-foreground) }
 .pan b { display: block; font-size: 1rem; color: var(--foreground) }
 
@@ -155,4 +156,5 @@ dialog h3 { margin-top: 1rem; font-size: 1.15rem }
   .caption { min-height: 3lh }
   aside { gap: 0.75rem }
   .scales p { min-height: 6.6rem }
+  .scales.for-match p { min-height: 8rem }
 }

@@ -62,9 +62,9 @@ fn go_on() {
 view Hindsight() {
   best = session.opponent_verdict?.strongest else return
 
-  if best.lead < 0 and session.current.score().lead_of(:marigold) <= 0 {
+  if best.lead < 0 and session.current.total().lead_of(:marigold) <= 0 {
     <p class="hindsight">
-      "You could have won by {-best.lead}, with {in_words(best.first)} and {in_words(best.second)}."
+      "You could have won{session.the_match} by {-best.lead}, with {in_words(best.first)} and {in_words(best.second)}."
     </p>
   }
 }

@@ -40,7 +40,11 @@ pub view Scales() {
     @weighing = await worker.run(() => weigh(position)) else weigh(position)
   }
 
-  <section class="scales" aria-label="Plant or call">
+  <section
+    class="scales"
+    class.for-match={session.stage == :second_game}
+    aria-label="Plant or call"
+  >
     if forecast.is_on {
       <h3>"Plant or call?"</h3>
       <Balance degrees={@weighing.map(tilt) else 0.0}/>
@@ -72,7 +76,7 @@ view Pans(weighing: Weighing) {
   </p>
   <p class="pan">
     if call.upsets == 0 {
-      <b>"Call: a sure win"</b>"By {call.strongest.lead} at worst, whatever two seeds follow."
+      <b>"Call: {sure_win()}"</b>"By {call.strongest.lead} at worst, whatever two seeds follow."
     } else {
       <b>"Call: {outcome(call.strongest.lead)}"</b>"At worst. {risk_of(call)}"
     }
@@ -80,7 +84,7 @@ view Pans(weighing: Weighing) {
 }
 
 fn risk_of(call: Verdict) -> Text {
-  odds = "{call.upsets.with_commas()} of {call.tested.with_commas()} replies would win or tie"
+  odds = "{call.upsets.with_commas()} of {call.tested.with_commas()} replies would win or tie{session.the_match}"
   if session.setup.opponent is some(rival) and rival.finds_best_reply() {
     return "{odds}, and the {rival.title} will find the best one."
   }
@@ -88,8 +92,16 @@ fn risk_of(call: Verdict) -> Text {
   "{odds}."
 }
 
+fn sure_win() -> Text {
+  if session.stage == :second_game { "a sure win of the match" } else { "a sure win" }
+}
+
 fn outcome(lead: Int) -> Text {
-  if lead > 0 { "win by {lead}" } else if lead < 0 { "lose by {-lead}" } else { "a tie" }
+  if lead == 0 {
+    return if session.stage == :second_game { "tie the match" } else { "a tie" }
+  }
+
+  "{if lead > 0 { "win" } else { "lose" }}{session.the_match} by {lead.abs()}"
 }
 
 const steepest_tilt = 8.0

@@ -1,7 +1,11 @@
 import test_tabs { css, wait }
-import ./rules/helpers { ironwood, lily, poppy }
+import ./rules/helpers { SavedGame, buried, ironwood, lily, poppy }
+import ./rules/journal { Setup }
 import ./rules/opponent { Opponent }
-import ./steps { all_but_one, click_plot, close_race, open_game, poppy_rush, text_of }
+import ./steps {
+  all_but_one, click_plot, close_race, ended_at, open_game, open_saved, poppy_rush, text_of,
+  won_by_35,
+}
 
 with test_tabs
 
@@ -92,4 +96,35 @@ test "with one seed left, planting on promises just what the best seed then wins
   wait(1s)
   played.type("Day", "7")
   expect text_of(played, ".headline") == "Tortoise wins by {margin}"
+}
+
+test "in a second game the scales weigh the match, and the tiles show the game alone" {
+  single = open_game(poppy_rush(), first: :violet)
+  wait(1s)
+  expect text_of(single, ".pan b") == "Plant on: lose by 10 | Call: a sure win"
+  expect single.has_text(css(".scales"), "By 16 at worst")
+  single.close()
+
+  tab = open_saved(won_by_35().then(buried(poppy_rush())))
+  wait(1s)
+  expect tab.texts(css(".points"))[0] == "0 : 41"
+  expect text_of(tab, ".pan b") == "Plant on: lose the match by 45 | Call: lose the match by 19"
+  expect tab.texts(css(".pan"))[1]
+    .ends_with("At worst. 149 of 3,444 replies would win or tie the match.")
+}
+
+test "a call that's a sure win of the match wins it, though the game is lost" {
+  // The tortoise began the second game, and you carry 10 from the first.
+  earlier = ended_at("A4", :tortoise)
+  won_by_10 = SavedGame { ..earlier, setup: Setup { ..earlier.setup, first: :marigold } }
+  tab = open_saved(won_by_10.then(buried(close_race("F5"))))
+  wait(1s)
+  expect text_of(tab, ".pan b") == "Plant on: win the match by 31 | Call: a sure win of the match"
+  expect tab.has_text(css(".scales"), "By 1 at worst")
+  tab.click("Call the shower")
+  tab.click("Let it rain")
+  wait(2s)
+  tab.type("Day", "7")
+  expect text_of(tab, ".scoreboard dd") == "50 | 59"
+  expect text_of(tab, ".headline") == "You win the match by 1"
 }

@@ -1,7 +1,10 @@
 import json
 import test_tabs { BrowserTab, css, open_tab, wait }
-import ./rules/helpers { SavedGame, buried, called, first_game, ironwood, poppy }
-import ./steps { bury, click_plot, ended_at, one_way_out, open_saved, text_of, the_six, won_by_35 }
+import ./rules/helpers { SavedGame, buried, called, first_game, ironwood, lily, poppy }
+import ./steps {
+  bury, click_plot, close_race, ended_at, one_way_out, open_saved, poppy_rush, text_of, the_six,
+  won_by_16, won_by_35,
+}
 
 with test_tabs
 
@@ -96,4 +99,74 @@ test "a tab that's behind can't restart or wipe a second game" {
   }
 
   expect saved_in(tab) == newest and text_of(tab, ".standing b") == "Match: game 2 of 2."
+}
+
+test "one pair would tie the match, so the tortoise plants and the jackrabbit calls" {
+  careful = open_saved(won_by_16(:tortoise).then(buried(poppy_rush())))
+  wait(1s)
+  expect text_of(careful, ".news").starts_with("Tortoise buried")
+  careful.close()
+
+  tab = open_saved(won_by_16(:jackrabbit).then(buried(poppy_rush())))
+  wait(1s)
+  expect text_of(tab, ".news")
+    == "Jackrabbit called the shower! It tested all 3,444 pairs of seeds you could bury, and 1 would win or tie the match."
+  bury(tab, [poppy("D2"), poppy("E6")])
+  tab.type("Day", "7")
+  expect text_of(tab, ".headline") == "The match is a tie"
+  expect text_of(tab, ".totals td") == "Game 1 | 54 | 38 | Game 2 | 38 | 54 | Total | 92 | 92"
+}
+
+test "the tortoise calls a second game that it loses, since it's sure of the match" {
+  tab = open_saved(ended_at("A4", :tortoise).then(buried(close_race("F5"))))
+  wait(1s)
+  tab.reload()
+  expect text_of(tab, ".news")
+    == "Tortoise called the shower! It tested all 3,280 pairs of seeds you could bury, and none would win or tie the match."
+  bury(tab, [poppy("C2"), poppy("D8")])
+  tab.type("Day", "7")
+  expect text_of(tab, ".scoreboard dd") == "59 | 50"
+  expect text_of(tab, ".headline") == "Tortoise wins the match by 1"
+    and text_of(tab, ".hindsight") == ""
+  expect text_of(tab, ".totals td") == "Game 1 | 106 | 116 | Game 2 | 59 | 50 | Total | 165 | 166"
+}
+
+test "the one pair that wins the match does, and is shown if you miss it" {
+  (answer, headline, scores, hindsight) = each(
+    ([poppy("C2"), poppy("D8")], "You win the match by 1", "59 | 50 | Total | 167 | 166", ""),
+    (
+      [lily("A1"), lily("A2")],
+      "Jackrabbit wins the match by 36",
+      "31 | 59 | Total | 139 | 175",
+      "You could have won the match by 1, with a poppy at C2 and a poppy at D8.",
+    ),
+  )
+  tab = open_saved(ended_at("A1", :jackrabbit).then(buried(close_race("F5"))))
+  wait(1s)
+  expect text_of(tab, ".news")
+    .ends_with("3,280 pairs of seeds you could bury, and 1 would win or tie the match.")
+  bury(tab, answer)
+  tab.type("Day", "7")
+  expect text_of(tab, ".headline") == headline and text_of(tab, ".hindsight") == hindsight
+  expect text_of(tab, ".totals td") == "Game 1 | 108 | 116 | Game 2 | {scores}"
+}
+
+test "a reply that wins the game and not the match is one that missed" {
+  tab = open_saved(ended_at("A1", :jackrabbit).then(buried(close_race("F5"))))
+  wait(1s)
+  bury(tab, [poppy("C2"), poppy("C7")])
+  tab.type("Day", "7")
+
+  // You take the game by 6, and were 8 behind.
+  expect text_of(tab, ".headline") == "Jackrabbit wins the match by 2"
+  expect text_of(tab, ".hindsight").starts_with("You could have won the match by 1,")
+}
+
+test "the tortoise's seed doesn't leave you a sure win of the match" {
+  seeds = [ironwood("E5"), ironwood("C4"), poppy("D5"), ironwood("E6"), poppy("E7")]
+  tab = open_saved(ended_at("C7", :tortoise).then(buried(seeds)))
+  wait(2s)
+  expect text_of(tab, ".news").starts_with("Tortoise buried")
+    and not text_of(tab, ".news").contains("an ironwood at F2")
+  expect tab.texts(css(".pan b"))[1].starts_with("Call: lose the match by")
 }

@@ -35,7 +35,7 @@ fn news_of_call(caller: Gardener) -> Text {
   called = "{name_of(caller)} called the shower!"
   verdict = session.opponent_verdict else return called
   upsets = if verdict.upsets == 0 { "none" } else { verdict.upsets.with_commas() }
-  "{called} It tested all {verdict.tested.with_commas()} pairs of seeds you could bury, and {upsets} would win or tie."
+  "{called} It tested all {verdict.tested.with_commas()} pairs of seeds you could bury, and {upsets} would win or tie{session.the_match}."
 }
 
 pub fn in_words(planting: Planting) -> Text {

@@ -134,6 +134,11 @@ pub fn won_by_35() -> SavedGame {
   first_game(none, :marigold, called(the_six(), [ironwood("C7"), ironwood("C8")]))
 }
 
+// A match's first game, which you called and won 54 to 38.
+pub fn won_by_16(rival: Opponent) -> SavedGame {
+  first_game(rival, :marigold, called(poppy_rush(), [poppy("D2"), poppy("E6")]))
+}
+
 // A match's first game, which the opponent began and you ended with a lily.
 pub fn ended_at(last_lily: Str, rival: Opponent) -> SavedGame {
   first_game(rival, :violet, buried(all_but_one() + [lily(last_lily)]))
