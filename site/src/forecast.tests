@@ -2,11 +2,11 @@ import test_tabs { BrowserTab, TestColor }
 import ./paint/layout { center_of, drop_spot }
 import ./rules/desert { desert }
 import ./rules/game { Game, Move }
-import ./rules/helpers { ironwood, lily, named, poppy }
+import ./rules/helpers { all_but_one, ironwood, lily, named, poppy }
 import ./rules/plots { plot_name }
 import ./steps {
-  Paint, all_but_one, caught_napping, click_plot, color_at, open_game, paint_at, pick,
-  point_at_plot, poppy_rush, text_of,
+  Paint, caught_napping, click_plot, color_at, open_game, paint_at, pick, point_at_plot, poppy_rush,
+  text_of,
 }
 
 with test_tabs

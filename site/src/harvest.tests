@@ -1,6 +1,6 @@
 import test_tabs { wait }
-import ./rules/helpers { called_by_jackrabbit, poppy }
-import ./steps { all_but_one, click_plot, close_race, open_game, pick, start_shower, text_of }
+import ./rules/helpers { all_but_one, called_by_jackrabbit, poppy }
+import ./steps { click_plot, close_race, open_game, pick, start_shower, text_of }
 
 with test_tabs
 

@@ -1,10 +1,9 @@
 import test_tabs { css, wait }
-import ./rules/helpers { SavedGame, buried, ironwood, lily, poppy }
+import ./rules/helpers { SavedGame, all_but_one, buried, ironwood, lily, poppy }
 import ./rules/journal { Setup }
 import ./rules/opponent { Opponent }
 import ./steps {
-  all_but_one, click_plot, close_race, ended_at, open_game, open_saved, poppy_rush, text_of,
-  won_by_35,
+  click_plot, close_race, ended_at, open_game, open_saved, poppy_rush, text_of, won_by_35,
 }
 
 with test_tabs

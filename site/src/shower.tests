@@ -1,9 +1,9 @@
 import test_tabs { BrowserTab, css, wait }
 import ./paint/layout { Point, center_of, flower_spot }
-import ./rules/helpers { ironwood, lily, named, poppy }
+import ./rules/helpers { all_but_one, ironwood, lily, named, poppy }
 import ./steps {
-  Paint, all_but_one, click_plot, color_at, open_game, paint_at, point_at_plot, poppy_rush,
-  start_shower, text_of,
+  Paint, click_plot, color_at, open_game, paint_at, point_at_plot, poppy_rush, start_shower,
+  text_of,
 }
 
 with test_tabs

@@ -3,7 +3,9 @@ import json
 import test_tabs { BrowserTab, TestColor, css, open_blank_tab }
 import ./paint/layout { Point, center_of, seed_spot }
 import ./rules/garden { Gardener, Planting }
-import ./rules/helpers { SavedGame, buried, called, first_game, ironwood, lily, named, poppy }
+import ./rules/helpers {
+  SavedGame, all_but_one, buried, called, first_game, ironwood, lily, named, poppy,
+}
 import ./rules/journal { Setup }
 import ./rules/opponent { Opponent }
 import ./rules/plots { plot_name }
@@ -113,15 +115,6 @@ pub fn one_way_out() -> List<Planting> {
   [
     ironwood("C3"), poppy("C2"), ironwood("E6"), poppy("D7"), ironwood("D4"), poppy("E4"),
     poppy("D3"),
-  ]
-}
-
-// Fifteen seeds, so that violet's next one bursts the cloud.
-pub fn all_but_one() -> List<Planting> {
-  [
-    ironwood("E4"), ironwood("D7"), poppy("C6"), poppy("E2"), lily("E7"), lily("F4"),
-    ironwood("B3"), poppy("C2"), poppy("F6"), ironwood("C4"), lily("D6"), lily("D4"),
-    poppy("A5"), ironwood("F2"), lily("E3"),
   ]
 }
 

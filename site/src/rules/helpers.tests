@@ -1,7 +1,7 @@
 import json { Json }
 import ./game { Move }
 import ./garden { Bed, Garden, Gardener, Planting, Soil }
-import ./journal { FirstGame, Match, Setup }
+import ./journal { FirstGame, Journal, Match, Setup }
 import ./opponent { Opponent }
 import ./plots { Plot, plot_count, plot_name }
 import ./replies { Verdict }
@@ -48,6 +48,19 @@ pub fn first_game(opponent: Opponent?, first: Gardener, moves: [Move]) -> SavedG
 pub fn SavedGame.then(self, moves: [Move]) -> SavedGame {
   in_match = Match { number: 1, first_game: FirstGame { moves: @moves, verdict: @verdict } }
   SavedGame { setup: Setup { ..@setup, first: @setup.first.rival(), in_match }, moves }
+}
+
+pub fn load(saved: SavedGame) -> Journal? { json.try_decode<Journal>(json.encode(saved)) }
+
+pub fn loaded(saved: SavedGame) -> Journal { load(saved) else panic("it keeps the rules") }
+
+// Fifteen seeds, so that violet's next one bursts the cloud.
+pub fn all_but_one() -> List<Planting> {
+  [
+    ironwood("E4"), ironwood("D7"), poppy("C6"), poppy("E2"), lily("E7"), lily("F4"),
+    ironwood("B3"), poppy("C2"), poppy("F6"), ironwood("C4"), lily("D6"), lily("D4"),
+    poppy("A5"), ironwood("F2"), lily("E3"),
+  ]
 }
 
 // The jackrabbit has gambled, and you've buried one of your two seeds.

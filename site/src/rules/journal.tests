@@ -1,7 +1,7 @@
 import json
 import random
 import ./bloom { Score }
-import ./helpers { SavedGame, buried, called_by_jackrabbit, first_game, poppy }
+import ./helpers { SavedGame, buried, called_by_jackrabbit, first_game, load, loaded, poppy }
 
 fn sown_at_random(number: Int, count: Int) -> List<Move> {
   var rng = random.new(number), moves = List<Move>()
@@ -79,10 +79,6 @@ test "a person can't break a rule, or move for the opponent" {
   expect planted.game().allows(:plant(poppy("A1"))) and planted.after(:plant(poppy("A1"))) is none
   expect planted.after_opponent().game().turn == :marigold
 }
-
-fn load(saved: SavedGame) -> Journal? { json.try_decode<Journal>(json.encode(saved)) }
-
-fn loaded(saved: SavedGame) -> Journal { load(saved) else panic("it keeps the rules") }
 
 // The jackrabbit called, and won by 9.
 fn called_first_game() -> SavedGame {
