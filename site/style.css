@@ -139,6 +139,8 @@ dialog h3 { margin-top: 1rem; font-size: 1.15rem }
 .rivals { display: grid; gap: 0.45rem }
 .rivals .tile { padding: 0.6rem 0.8rem; font-size: 1rem; text-align: start }
 .rivals small { font-size: 0.85rem }
+.rivals span { display: flex; flex-wrap: wrap; justify-content: space-between; align-items: baseline; column-gap: 0.75rem }
+.rivals .record { color: #f6dcaa }
 
 .guide { width: min(46rem, 100vw - 1.5rem); max-width: none }
 .guide h2 { outline: none }

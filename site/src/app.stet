@@ -21,6 +21,7 @@ claim never uses Storage.set except [
   session.save,
   session.start,
   session.start_second_game,
+  session.add_to_record,
   ForecastSwitch,
 ]
 

@@ -2,6 +2,7 @@
 import widgets/dialog
 import ./rules/opponent { Opponent }
 import ./session
+import ./standing { record_against }
 
 table manner_of(rival: Opponent) -> Str {
   :jackrabbit => "Easy. Plants in a hurry, and loves to gamble on an early call."
@@ -27,6 +28,7 @@ pub view NewGame(on.close) {
           <Rival
             title={choice.title}
             manner={manner_of(choice)}
+            record={record_against(choice)}
             aria-pressed={@rival == choice}
             on.click={@rival = choice}
           />
@@ -50,7 +52,11 @@ pub view NewGame(on.close) {
         <input type="checkbox" checked={edit @goes_first}/>
         if @rival is none { "Marigold plants first" } else { "I plant first" }
       </label>
-      if session.is_under_way {
+      if session.is_lost_by_leaving {
+        <p class="alert warning">
+          "Leaving this match counts as a loss against the {session.name_of(:violet)}."
+        </p>
+      } else if session.is_under_way {
         <p class="muted">{warning()}</p>
       }
       <footer>
@@ -65,6 +71,11 @@ fn warning() -> Text {
   "This ends the {if session.stage == :single_game { "game" } else { "match" }} that you’re playing."
 }
 
-view Rival(title: Str, manner: Str, ...button) {
-  <button type="button" class="plain tile" ...><b>{title}</b><small>{manner}</small></button>
+view Rival(title: Str, manner: Str, record: Text? = none, ...button) {
+  <button type="button" class="plain tile" ...>
+    <span>
+      <b>{title}</b>if record is some(counts) { <small class="record">{counts}</small> }
+    </span>
+    <small>{manner}</small>
+  </button>
 }

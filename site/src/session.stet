@@ -1,4 +1,5 @@
-// The game or match that's being played. It's saved in the browser after every move.
+// The game or match that's being played. It's saved in the browser after every move, and the
+// record after every match.
 import storage
 import worker
 import widgets/toasts
@@ -6,6 +7,7 @@ import ./rules/game { Move }
 import ./rules/garden { Gardener }
 import ./rules/journal { Journal, Match, Setup, start_over }
 import ./rules/opponent { Opponent }
+import ./rules/record { Record, Result, final_result, result_on_leaving }
 import ./rules/replies { Verdict }
 
 const first_visit = Setup { desert_number: 1, opponent: :jackrabbit, first: :marigold }
@@ -14,6 +16,7 @@ const first_visit = Setup { desert_number: 1, opponent: :jackrabbit, first: :mar
 const opponent_pause = 700ms
 
 live saved = storage.slot("game", Journal(first_visit))
+live saved_record = storage.slot("record", Record())
 
 pub live setup = @saved.value.setup
 pub live stage = @setup.stage()
@@ -22,6 +25,8 @@ pub live opponent_verdict = @saved.value.verdict
 pub live current = @saved.value.game()
 pub live is_unreadable = @saved.is_unreadable
 pub live is_under_way = @saved.value.is_under_way()
+pub live is_lost_by_leaving = record.is_lost_by_leaving(@saved.value)
+pub live results = @saved_record.value
 
 // The gardener whose pouch and chances the page shows.
 pub live player: Gardener = if @setup.opponent is none { @current.turn } else { :marigold }
@@ -41,11 +46,19 @@ pub fn name_of(gardener: Gardener) -> Text {
 }
 
 pub fn start(rival: Opponent?, first: Gardener, is_match: Bool) {
-  seen = @saved.value
-  in_match: Match? = if is_match { Match { number: 1 } } else { none }
-  fresh = Setup { desert_number: Random.below(1_000_000), opponent: rival, first, in_match }
-  if not @saved.change(newest => start_over(edit newest, seen, fresh)) {
-    toasts.show("This game is under way in another tab. To end it, choose New game.")
+  // A match needs a number that no other tab has recorded.
+  @saved_record.read_again()
+  (seen, known) = (@saved.value, @saved_record.value)
+  fresh = Setup { desert_number: Random.below(1_000_000), opponent: rival, first }
+  left = @saved.change(newest => {
+    before = copy newest
+    in_match = if is_match { some(Match { number: known.number_after(before) }) } else { none }
+    if start_over(edit newest, seen, Setup { ..fresh, in_match }) { some(before) } else { none }
+  })
+
+  match left {
+    some(ended) => add_to_record(result_on_leaving(ended))
+    none => toasts.show("This game is under way in another tab. To end it, choose New game.")
   }
 }
 
@@ -61,7 +74,17 @@ pub fn play(move: Move) {
 }
 
 // The move is dropped if another tab has changed the game since this one last heard.
-fn save(next: Journal) { @saved.change(newest => newest.move_on_to(next)) }
+fn save(next: Journal) {
+  @saved.change(newest => newest.move_on_to(next))
+  add_to_record(final_result(@saved.value))
+}
+
+fn add_to_record(ending: Result?) {
+  if ending is some(found) { @saved_record.change(newest => newest.add(found)) }
+}
+
+// The last seed may have been saved without the record, if the browser's storage was full.
+task catch_up_the_record { add_to_record(final_result(@saved.value)) }
 
 task play_opponent {
   run while @is_opponents_turn

@@ -1,8 +1,11 @@
-import test_tabs { open_blank_tab, open_tab, wait }
-import ./rules/helpers { called_before_the_bonus, called_by_jackrabbit, ironwood, lily, poppy }
+import json
+import test_tabs { BrowserTab, css, open_blank_tab, open_tab, wait }
+import ./rules/helpers {
+  all_but_one, buried, called, called_before_the_bonus, called_by_jackrabbit, ironwood, lily, poppy,
+}
 import ./steps {
-  caught_napping, click_plot, close_race, one_way_out, open_game, pick, poppy_rush, start_shower,
-  text_of,
+  caught_napping, click_plot, close_race, ended_at, one_way_out, open_game, open_saved, pick,
+  poppy_rush, start_shower, text_of, won_by_16,
 }
 
 with test_tabs
@@ -211,4 +214,154 @@ test "a game can be begun and played while nothing can be saved" {
   tab.click("Start")
   wait(1s)
   expect text_of(tab, ".news").starts_with("Coyote buried") and tab.is_visible("bursts in 15 seeds")
+}
+
+const no_matches = "0 won, 0 lost, 0 tied"
+
+// What New game shows beside the tortoise. There's nothing against the other two.
+fn against_tortoise(tab: BrowserTab) -> Text {
+  tab.click("New game")
+  shown = tab.texts(css(".rivals .record"))
+  tab.click("Cancel")
+  expect shown.size == 3 and shown[0] == no_matches and shown[1] == no_matches
+  shown[2]
+}
+
+// The tortoise has called the second game, and you've buried one of your two seeds.
+fn one_seed_from_losing() -> BrowserTab {
+  tab = open_saved(ended_at("A4", :tortoise).then(buried(close_race("F5"))))
+  wait(1s)
+  click_plot(tab, "C2")
+  tab
+}
+
+fn leave(tab: BrowserTab) {
+  tab.click("New game")
+  tab.click("Start")
+}
+
+const loss_warning = "Leaving this match counts as a loss against the Tortoise."
+
+test "a match is recorded once, and leaving one is a loss only after you've buried a seed" {
+  set_time_limit(120s)
+  tab = one_seed_from_losing()
+  other = open_tab("/")
+  other.set_frame_rate(2)
+  expect against_tortoise(tab) == no_matches
+  click_plot(tab, "D8")
+  expect text_of(tab, ".headline") == "The one shower"
+  expect against_tortoise(other) == "0 won, 1 lost, 0 tied"
+  tab.reload()
+  tab.click("Play the days")
+  wait(15s)
+  for either in [tab, other] {
+    either.type("Day", "7")
+    expect text_of(either, ".record") == "Your matches against the Tortoise: 0 won, 1 lost, 0 tied."
+  }
+
+  tab.click("New match in a new desert")
+  expect text_of(tab, ".headline") == "Your turn"
+  tab.click("New game")
+  expect not tab.is_visible(loss_warning)
+  tab.click("Start")
+  for either in [tab, other] { expect against_tortoise(either) == "0 won, 1 lost, 0 tied" }
+
+  // The desert is new, so the first of these may be a rock. If not, the second comes out of turn.
+  for name in ["D4", "D5"] { click_plot(tab, name) }
+  wait(1s)
+  playing = tab.stored(:local, "game")
+  tab.click("New game")
+  expect tab.is_visible(loss_warning)
+  tab.click("Cancel")
+  expect tab.stored(:local, "game") == playing and against_tortoise(tab) == "0 won, 1 lost, 0 tied"
+  leave(tab)
+  for either in [tab, other] { expect against_tortoise(either) == "0 won, 2 lost, 0 tied" }
+}
+
+test "a match whose last seed is the opponent's is recorded once, though both tabs play it" {
+  tab = open_saved(won_by_16(:tortoise).then(called(close_race("F5"), [])))
+  other = open_tab("/")
+  other.set_frame_rate(2)
+  wait(2s)
+  for either in [tab, other] { expect against_tortoise(either) == "1 won, 0 lost, 0 tied" }
+}
+
+test "leaving between the games is a loss, and a tab that's behind doesn't add another" {
+  tab = open_saved(won_by_16(:tortoise))
+  other = open_blank_tab(browser: "unheard")
+  other.store(:local, "game", tab.stored(:local, "game"))
+  other.visit("/")
+  tab.click("New game")
+  expect tab.is_visible(loss_warning)
+  tab.click("Start")
+  for key in ["game", "record"] {
+    other.store(:local, key, tab.stored(:local, key), is_heard: false)
+  }
+
+  leave(other)
+  expect against_tortoise(other) == "0 won, 1 lost, 0 tied"
+
+  // The match that it began is a new one, and counts by itself.
+  for name in ["D4", "D5"] { click_plot(other, name) }
+  leave(other)
+  expect against_tortoise(other) == "0 won, 2 lost, 0 tied"
+}
+
+test "a tab that's behind can't turn a match that's over into a loss, by a seed or by leaving" {
+  tab = open_saved(ended_at("A1", :tortoise).then(buried(all_but_one()[..14])))
+  won = ended_at("A1", :tortoise).then(buried(all_but_one() + [lily("A4")]))
+  tab.store(:local, "game", json.encode(won), is_heard: false)
+  if each(true, false) { click_plot(tab, "G6") } else { leave(tab) }
+  expect against_tortoise(tab) == "1 won, 0 lost, 0 tied"
+}
+
+test "a recorded match that's put back and played again doesn't count again" {
+  tab = one_seed_from_losing()
+  earlier = tab.stored(:local, "game")
+  click_plot(tab, "D8")
+  tab.store(:local, "game", earlier)
+  tab.reload()
+  if each(true, false) { click_plot(tab, "A1") } else { leave(tab) }
+  expect against_tortoise(tab) == "0 won, 1 lost, 0 tied"
+}
+
+test "a match that ended without being recorded is recorded as it's loaded" {
+  tab = open_saved(ended_at("A1", :tortoise).then(buried(all_but_one() + [lily("A4")])))
+  expect against_tortoise(tab) == "1 won, 0 lost, 0 tied"
+}
+
+test "the record is kept up while nothing can be saved" {
+  tab = one_seed_from_losing()
+  tab.set_storage_full(true)
+  click_plot(tab, "D8")
+  leave(tab)
+  expect against_tortoise(tab) == "0 won, 1 lost, 0 tied"
+}
+
+test "a match that can't be read is set aside, and the record stays as it was" {
+  tab = one_seed_from_losing()
+  sound = tab.stored(:local, "game") else panic("the match was saved")
+  record = `{"results":[{"number":7,"opponent":"tortoise","outcome":"won"}]}`
+
+  // The first of these ends the first game at A1, so the tortoise's call was a gamble.
+  damaged = each(sound.replace(`"lily","plot":3}`, `"lily","plot":0}`), sound.replace(`}`, ""))
+  tab.store(:local, "record", record)
+  tab.store(:local, "game", damaged)
+  tab.reload()
+  expect text_of(tab, ".news").starts_with("Your saved game couldn’t be read")
+  expect text_of(tab, ".standing") == "" and against_tortoise(tab) == "1 won, 0 lost, 0 tied"
+  leave(tab)
+  expect tab.stored(:local, "record") == record and tab.stored(:local, "game.unread") == damaged
+}
+
+test "a save from before there were matches opens as a single game" {
+  tab = open_game([])
+  (seven_seeds, _) = called_by_jackrabbit.cut_text(`,"call"`)
+  race =
+    seven_seeds.replace(`"opponent":"jackrabbit",`, "").replace(`"plot":43`, `"plot":42`) + `]}`
+  tab.store(:local, "game", race)
+  tab.reload()
+  wait(1s)
+  expect text_of(tab, ".headline") == "Violet’s turn" and text_of(tab, ".standing") == ""
+  expect tab.texts(css(".pan"))[1].ends_with("At worst. 46 of 3,280 replies would win or tie.")
 }

@@ -1,8 +1,11 @@
-// How a match stands: which game this is, the lead that's carried, and the totals at its end.
+// How a match stands: which game this is, the lead that's carried, and the totals and the record at
+// its end.
 import fields
 import extra/data_table
 import ./rules/bloom { Score }
 import ./rules/garden { Gardener }
+import ./rules/opponent { Opponent }
+import ./rules/record { Outcome }
 import ./session { name_of }
 import ./shower
 
@@ -55,4 +58,11 @@ pub view Totals() {
   live table = data_table.table(@lines, row => row.title, @columns)
 
   <data_table.Table class="totals" table={@table} label="The match’s scores" cards={false}/>
+  if session.setup.opponent is some(rival) {
+    <p class="record">"Your matches against the {rival.title}: {record_against(rival)}."</p>
+  }
+}
+
+pub fn record_against(rival: Opponent) -> Text {
+  Outcome.all.map(outcome => "{session.results.count(rival, outcome)} {outcome.name}").join(", ")
 }

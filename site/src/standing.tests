@@ -68,6 +68,8 @@ test "two friends play the same game from each side, and tie the match" {
     tab.reload()
   }
 
+  expect tab.stored(:local, "record") is none and text_of(tab, ".record") == ""
+
   // Marigold began that match, so Violet begins the next.
   tab.click("New match in a new desert")
   expect text_of(tab, ".standing") == "Match: game 1 of 2."
@@ -115,6 +117,7 @@ test "one pair would tie the match, so the tortoise plants and the jackrabbit ca
   tab.type("Day", "7")
   expect text_of(tab, ".headline") == "The match is a tie"
   expect text_of(tab, ".totals td") == "Game 1 | 54 | 38 | Game 2 | 38 | 54 | Total | 92 | 92"
+  expect text_of(tab, ".record") == "Your matches against the Jackrabbit: 0 won, 0 lost, 1 tied."
 }
 
 test "the tortoise calls a second game that it loses, since it's sure of the match" {
