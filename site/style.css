@@ -58,6 +58,8 @@ aside p { font-size: 0.875rem; line-height: 1.4; color: var(--muted-foreground) 
 .water { color: #b4e2f5 }
 
 .headline { font-size: 1.75rem; line-height: 1.2 }
+/* A match's result keeps to one line, so that the slider below it doesn't move. */
+.second-game .headline { font-size: 1.5rem }
 .news { min-height: 2lh }
 
 /* Seeds */
@@ -91,7 +93,7 @@ aside p { font-size: 0.875rem; line-height: 1.4; color: var(--muted-foreground) 
 .scales > :not(.pan) { grid-column: 1 / -1 }
 /* There's room for the longest warning, so that the button doesn't move when it comes. */
 .scales p { min-height: 5.4rem; text-align: center }
-.scales.for-match p { min-height: 6.7rem }
+.second-game .scales p { min-height: 7.75rem }
 .scales .bonus { text-align: center; color: var(--muted-foreground) }
 .pan b { display: block; font-size: 1rem; color: var(--foreground) }
 
@@ -158,5 +160,5 @@ dialog h3 { margin-top: 1rem; font-size: 1.15rem }
   .caption { min-height: 3lh }
   aside { gap: 0.75rem }
   .scales p { min-height: 6.6rem }
-  .scales.for-match p { min-height: 8rem }
+  .second-game .scales p { min-height: 9rem }
 }

@@ -43,7 +43,11 @@ view Page() {
   var shows_guide = false
   var is_setting_up = false
 
-  <main class="dark" on.keydown={keys.press(event)}>
+  <main
+    class="dark"
+    class.second-game={session.stage == :second_game}
+    on.keydown={keys.press(event)}
+  >
     <header>
       <h1>"Call the One Shower"</h1>
       <Standing/>

@@ -1,5 +1,8 @@
 import test_tabs { css, open_tab, wait }
-import ./steps { click_plot, open_game, poppy_rush, text_of }
+import ./rules/helpers { buried }
+import ./steps {
+  click_plot, close_race, ended_at, open_game, open_saved, poppy_rush, text_of, won_by_16,
+}
 
 with test_tabs
 
@@ -8,6 +11,7 @@ test "the guide opens and closes" {
   tab.click("How to play")
   expect tab.is_visible("Calling the shower")
   expect tab.has_text(css(".guide"), "call the rain, which scores you 25 points.")
+  expect tab.has_text(css(".guide"), "two games in the same desert")
   tab.click("Back to the desert")
   expect not tab.is_visible("Calling the shower")
 }
@@ -46,4 +50,32 @@ test "in a window of any shape, the page fits across and all of the board shows 
 test "nothing panics under random use" {
   set_time_limit(120s)
   open_game(poppy_rush(), opponent: :coyote).run_random_steps(60)
+}
+
+test "a match fits a phone and a laptop, from its scales to its dialog and its ending" {
+  set_time_limit(120s)
+  width = each(390, 1366)
+  tab = open_saved(ended_at("A4", :tortoise).then(buried(close_race("F5")[..6])))
+  tab.resize(width, 800)
+  wait(1s)
+  expect text_of(tab, ".pan").ends_with("the match, and the Tortoise will find the best one.")
+  expect not tab.overflows_horizontally(css("html"))
+  tab.click("New game")
+  box = tab.bounding_box(css("dialog"))
+  expect box.x >= 0.0
+    and box.x + box.width <= F64(width)
+    and not tab.overflows_horizontally(css("dialog"))
+  tab.click("Cancel")
+  tab.click("Call the shower")
+  tab.click("Let it rain")
+  wait(2s)
+  tab.type("Day", "7")
+  expect not tab.overflows_horizontally(css("html"))
+  offer = tab.bounding_box("New match in a new desert")
+  expect width == 390 or offer.y + offer.height <= 800.0
+}
+
+test "nothing panics under random use of a match" {
+  set_time_limit(120s)
+  open_saved(won_by_16(:coyote)).run_random_steps(60)
 }

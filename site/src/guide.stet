@@ -41,6 +41,19 @@ pub view Guide(on.close) {
       "scores you {call_bonus} points. Your rival buries two last seeds, and then it falls. "
       "If nobody calls, it falls at {bursting_seeds} seeds, and nobody gets those points."
     </p>
+    <h3>"Matches"</h3>
+    <p>
+      "Planting second is an edge, so New game also offers a match: two games in the same desert, "
+      "with each gardener starting once. The higher total of both scores wins, bonuses included."
+    </p>
+    <p>
+      "The second game is played for the match. The scales and the opponents count the lead from "
+      "the first, while the forecast tiles and the scoreboard show the one game alone."
+    </p>
+    <p>
+      "Your matches won, lost and tied against each opponent are kept, and shown in New game. Once "
+      "you’ve buried a seed in a match, leaving it unfinished counts as a loss."
+    </p>
     <details>
       <summary>"Keys"</summary>
       <p>

@@ -38,12 +38,15 @@ pub view Harvest() {
   ]
   live table = data_table.table(@crops, crop => crop.source, @columns)
 
+  // A match's ending is long, so it goes first, where it's seen without scrolling.
+  if shower.is_settled and session.stage == :second_game { <Totals/><Ending/> }
   <data_table.Table table={@table} label="Where the points came from" cards={false}/>
-  if shower.is_settled {
-    if session.stage == :second_game { <Totals/> }
-    <Hindsight/>
-    <button class="primary big" on.click={go_on()}>{next_up(session.stage)}</button>
-  }
+  if shower.is_settled and session.stage != :second_game { <Ending/> }
+}
+
+view Ending() {
+  <Hindsight/>
+  <button class="primary big" on.click={go_on()}>{next_up(session.stage)}</button>
 }
 
 table next_up(stage: Stage) -> Str {

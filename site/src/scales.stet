@@ -40,11 +40,7 @@ pub view Scales() {
     @weighing = await worker.run(() => weigh(position)) else weigh(position)
   }
 
-  <section
-    class="scales"
-    class.for-match={session.stage == :second_game}
-    aria-label="Plant or call"
-  >
+  <section class="scales" aria-label="Plant or call">
     if forecast.is_on {
       <h3>"Plant or call?"</h3>
       <Balance degrees={@weighing.map(tilt) else 0.0}/>
