@@ -341,7 +341,7 @@ test "the record is kept up while nothing can be saved" {
 test "a match that can't be read is set aside, and the record stays as it was" {
   tab = one_seed_from_losing()
   sound = tab.stored(:local, "game") else panic("the match was saved")
-  record = `{"results":[{"number":7,"opponent":"tortoise","outcome":"won"}]}`
+  record = `{"results":[[7,["tortoise","won"]]]}`
 
   // The first of these ends the first game at A1, so the tortoise's call was a gamble.
   damaged = each(sound.replace(`"lily","plot":3}`, `"lily","plot":0}`), sound.replace(`}`, ""))

@@ -13,8 +13,6 @@ pub type Result {
   pub readonly outcome: Outcome,
 }
 
-pub Result is Json
-
 // It's none until the last seed of a match against an opponent is buried.
 pub fn final_result(journal: Journal) -> Result? {
   spec game = journal.game()
@@ -81,34 +79,40 @@ spec fn Result.is_of(self, journal: Journal) -> Bool {
   journal.setup.in_match?.number == @number and journal.setup.opponent == @opponent
 }
 
-// It's saved apart from the match, so that it outlives one that can't be read. The numbers are what
-// stop a match from counting twice.
-pub type Record { pub readonly results: List<Result> = [] }
-  // No match is in it twice, and no result is ever changed or dropped.
-  claim @results.all_distinct(result => result.number)
-  claim every method { (old @results).is_prefix_of(@results) }
+// It's saved apart from the match, so that it outlives one that can't be read. Each result is
+// kept under its match's number, which is what stops a match from counting twice.
+pub type Record { results: Map<Int, (Opponent, Outcome)> = Map() }
+  // No result is ever changed or dropped.
+  claim every method {
+    every number, known in old @results { @results.get(number) == known }
+  }
 
 pub Record is Json
 
 pub fn Record.new() -> Record { Record {} }
 
-fn Record.has(self, number: Int) -> Bool { @results.any(known => known.number == number) }
-
 pub fn Record.add(edit self, ending: Result) {
-  claim @results == if old @has(ending.number) { old @results } else { old @results + [ending] }
+  spec is_new = not (old @results).has(ending.number)
 
-  if not @has(ending.number) { @results.push(ending) }
+  // A match adds one to its own count, the first time, and changes nothing after that.
+  claim @results.has(ending.number) and (is_new or identical(self, old self))
+  claim every opponent: Opponent, outcome: Outcome {
+    is_this_count = is_new and opponent == ending.opponent and outcome == ending.outcome
+    @count(opponent, outcome) == old @count(opponent, outcome) + if is_this_count { 1 } else { 0 }
+  }
+
+  if not @results.has(ending.number) { @results[ending.number] = (ending.opponent, ending.outcome) }
 }
 
 pub fn Record.count(self, opponent: Opponent, outcome: Outcome) -> Int {
-  @results.count(known => known.opponent == opponent and known.outcome == outcome)
+  @results.count((_, known) => known == (opponent, outcome))
 }
 
 // A number for the match that replaces `left`, whose own result may be yet to come.
 pub fn Record.number_after(self, left: Journal) -> Int {
-  claim not @has(result) and left.setup.in_match?.number != result
+  claim not @results.has(result) and left.setup.in_match?.number != result
 
   var number = @results.size + 1
-  while @has(number) or left.setup.in_match?.number == number { number += 1 }
+  while @results.has(number) or left.setup.in_match?.number == number { number += 1 }
   number
 }
