@@ -9,6 +9,7 @@ import ./harvest { Harvest }
 import ./keys
 import ./new_game { NewGame }
 import ./pouch { Pouch }
+import ./rules/record { result_on_leaving }
 import ./scales { Scales }
 import ./session
 import ./shower
@@ -16,7 +17,7 @@ import ./standing { Standing }
 import ./status { Status }
 
 // These cover every handler and task. A game changes only through `session.save`, which adds at
-// most one allowed move, and only the two views that offer a new game can replace it.
+// most one allowed move, and only the two views that offer the next game can replace it.
 claim never uses Storage.set except [
   session.save,
   session.start,
@@ -27,6 +28,9 @@ claim never uses Storage.set except [
 
 claim never uses session.start except [NewGame, Harvest]
 claim never uses session.start_second_game except [Harvest]
+
+// Only starting a new game can forfeit a match.
+claim never uses result_on_leaving except [session.start]
 
 // The opponent's moves come from its own task, and a person calls only after saying yes to it.
 claim never uses session.save except [session.play, session.play_opponent]

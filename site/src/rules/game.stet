@@ -68,7 +68,11 @@ pub fn Game.total(self) -> Score {
   @carried.plus(@score())
 }
 
-pub fn Game.carried_by(self, gardener: Gardener) -> Lead { @carried.lead_of(gardener) }
+pub fn Game.carried_by(self, gardener: Gardener) -> Lead {
+  claim result == @carried.of(gardener) - @carried.of(gardener.rival())
+
+  @carried.lead_of(gardener)
+}
 
 pub fn Game.allows(self, move: Move) -> Bool { @refusal(move) is none }
 

@@ -1,6 +1,6 @@
 // A game as it's saved: how it was set up, and the moves so far.
 import json { Json }
-import ./bloom { bloom, bloom_ignores_owners }
+import ./bloom { Score, bloom, bloom_ignores_owners }
 import ./desert { desert }
 import ./game { Game, Move }
 import ./garden { Garden, Gardener, Planting }
@@ -159,8 +159,26 @@ pub fn start_over(edit saved: Journal, seen: Journal, setup: Setup) -> Bool {
 
 // Returns whether it was begun, which it is only from the end of the first game that was `seen`.
 pub fn start_second_game(edit saved: Journal, seen: Journal) -> Bool {
-  claim result == old (saved == seen and saved.is_between_games())
+  // So there's no third game, and a second that has been begun can't be restarted.
+  claim result
+    == old (saved == seen and saved.setup.stage() == :first_game and saved.game().has_rained())
   claim result or saved == old saved
+
+  // It's the same match, and the first game is kept as it ended.
+  claim if result {
+    saved.setup.at_the_beginning() == seen.setup
+      and saved.setup.in_match?.first_game == FirstGame { moves: seen.moves, verdict: seen.verdict }
+  }
+
+  // The same desert is bare again, the other gardener starts, and just that game's score is
+  // carried.
+  claim if result {
+    game = saved.game()
+    saved.moves.is_empty()
+      and game.garden == desert(seen.setup.desert_number)
+      and game.turn != seen.setup.first
+      and game.carried == seen.game().score()
+  }
 
   if saved != seen or not saved.is_between_games() { return false }
   Journal { setup, moves, verdict } = seen
@@ -213,6 +231,7 @@ fn play_all(start: Game, moves: [Move]) -> Game? {
 spec fn played(start: Game, moves: [Move]) -> Game? {
   claim if result is some(game) {
     (game.caller is none) == (start.caller is none and not moves.has(:call))
+      and game.carried == start.carried
   }
 
   last = moves.last() else return start
@@ -251,6 +270,25 @@ pub proof fn same_seeds_bloom_alike(one: Journal, other: Journal) {
   bloom_ignores_owners(first, second)
 }
 
+// This holds of a match at any point, and of one that was loaded.
+pub proof fn only_the_first_score_is_carried(journal: Journal) {
+  spec setup = journal.setup
+
+  claim if setup.in_match?.first_game is some(earlier) {
+    alone = Setup {
+      desert_number: setup.desert_number,
+      opponent: setup.opponent,
+      first: setup.first.rival(),
+    }
+
+    replay(alone, earlier.moves) is some(ended)
+      and ended.has_rained()
+      and journal.game().carried == ended.score()
+  } else {
+    journal.game().carried == Score {}
+  }
+}
+
 // This is the verdict as the page shows it, beside the game as it now stands.
 pub proof fn a_verdict_comes_true(journal: Journal) {
   spec game = journal.game()
@@ -264,7 +302,7 @@ pub proof fn a_verdict_comes_true(journal: Journal) {
     game.total().lead_of(:violet) >= verdict.strongest.lead
   }
 
-  // The tortoise wins every game that it calls.
+  // The tortoise wins every game that it calls, or the match if that's a second game.
   claim if game.has_rained() and journal.setup.opponent == :tortoise and game.caller == :violet {
     game.total().lead_of(:violet) > 0
   }
@@ -292,7 +330,7 @@ pub proof fn the_scales_come_true(journal: Journal, at: Int, before: Game) {
   claim game.caller == before.turn and before.allows(:call)
   claim game.total().lead_of(before.turn) >= weigh(before).call.strongest.lead
 
-  // A sure win wins, whatever two seeds follow.
+  // A sure win wins, whatever two seeds follow. In a second game, it wins the match.
   claim if weigh(before).call.upsets == 0 { game.total().lead_of(before.turn) > 0 }
 
   if journal.setup.start() is some(start) { after_the_call(start, journal.moves, at) }

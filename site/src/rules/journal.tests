@@ -1,6 +1,5 @@
 import json
 import random
-import ./bloom { Score }
 import ./helpers { SavedGame, buried, called_by_jackrabbit, first_game, load, loaded, poppy }
 
 fn sown_at_random(number: Int, count: Int) -> List<Move> {
