@@ -40,6 +40,9 @@ pub view NewGame(on.close) {
           on.click={@rival = none}
         />
       </div>
+      if session.is_record_unreadable {
+        <p class="muted">"Your record couldn’t be read, so it starts again."</p>
+      }
       <div class="segmented" role="group" aria-label="How many games">
         <button type="button" aria-pressed={not @is_match} on.click={@is_match = false}>
           "One game"

@@ -27,6 +27,7 @@ pub live is_unreadable = @saved.is_unreadable
 pub live is_under_way = @saved.value.is_under_way()
 pub live is_lost_by_leaving = record.is_lost_by_leaving(@saved.value)
 pub live results = @saved_record.value
+pub live is_record_unreadable = @saved_record.is_unreadable
 
 // The gardener whose pouch and chances the page shows.
 pub live player: Gardener = if @setup.opponent is none { @current.turn } else { :marigold }

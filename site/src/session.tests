@@ -365,3 +365,14 @@ test "a save from before there were matches opens as a single game" {
   expect text_of(tab, ".headline") == "Violet’s turn" and text_of(tab, ".standing") == ""
   expect tab.texts(css(".pan"))[1].ends_with("At worst. 46 of 3,280 replies would win or tie.")
 }
+
+test "a record that can't be read starts again, and you're told" {
+  tab = one_seed_from_losing()
+  tab.store(:local, "record", "torn")
+  tab.click("New game")
+  expect tab.is_visible("Your record couldn’t be read, so it starts again.")
+  tab.click("Cancel")
+  click_plot(tab, "D8")
+  expect against_tortoise(tab) == "0 won, 1 lost, 0 tied"
+  expect tab.stored(:local, "record.unread") == "torn"
+}
