@@ -2,8 +2,8 @@
 
 A game for two gardeners, drawn on a canvas. Take turns burying seeds in a desert where it will rain
 just once. For a week afterward, every drop that a plant drinks opens a flower. Flowers score, and so
-does calling the rain. The higher score wins. Play the Jackrabbit, the Coyote, the Tortoise, or a
-friend at the same screen.
+does calling the rain. The higher score wins. Play one game or a match of two, against the Jackrabbit,
+the Coyote, the Tortoise, or a friend at the same screen.
 
 It's written in Stet, whose pages are experimental. It has only been tried in Chromium.
 
@@ -38,7 +38,7 @@ would rule out.
 - The cloud swells with the number of seeds. Sand gets 1 drop at first, 2 from 12 seeds and 4 from 16.
   Loam gets one more, and the wash two. Light rain favors poppies.
 - If a plot hasn't a drop for every plant that reaches it on a day, none of them drinks there.
-- Whoever plants second has an edge, so Play again swaps who starts.
+- Whoever plants second has an edge, so Play again swaps who starts, and a match has each start once.
 
 ### Matches
 
@@ -63,7 +63,7 @@ game and at a match's end. Single games and a friend's matches aren't recorded.
 ### The opponents
 
 All three call a sure win. An opponent always answers the same moves in the same desert in the same
-way, on any machine.
+way, on any machine, given the same carried lead. In a second game, winning here means the match.
 
 | Opponent | Also calls if | Answers your call with |
 |-|-|-|
@@ -73,11 +73,11 @@ way, on any machine.
 
 The Tortoise looks out for your call. Of 13 likely seeds, ten good for the downpour and three for an
 early rain, it passes over any that would leave you a sure win, unless they all would. In Chromium on
-the test machine its move usually takes under a second. The slowest that was found took 2.6, in a
-made-up position where it had to test all 13 against every kind of seed. It wasn't timed on a
-phone.
+the test machine its move usually takes under a second. It's slowest when it has to test all 13, as it
+does in a second game in which it's far behind. The slowest of 38 such positions took 2.0 seconds, and
+an earlier timing of a made-up single game took 2.6. It wasn't timed on a phone.
 
-**Of 360 games between the opponents, 224 (62%) ended in a call, and the caller won 93 of those
+**Of 360 single games between the opponents, 224 (62%) ended in a call, and the caller won 93 of those
 (42%)** and tied 7. Before the bonus there were 97 calls, and the caller won 8. The games are `duel` in
 site/src/rules/opponent.tests, for each of the nine pairings in deserts 0 to 39.
 
@@ -96,7 +96,8 @@ moves.
 
 A match goes on after a reload at any point, and both of its games are checked as it's loaded. One that
 can't be read is set aside and counts for nothing. The record is saved apart from it, and survives. A
-game that was saved before there were matches opens as a single game.
+game that was saved before there were matches opens as a single game. If the record itself can't be
+read, it starts again, and New game says so.
 
 No old scoring is kept, so a game from before the bonus goes on, or is shown, with it. One whose
 opponent's call no longer passes its test is set aside, and the page says so. That's any call that an
@@ -116,7 +117,17 @@ doesn't run out.
 - **A called game gives exactly 25 points, once, to the caller alone.** A cloud that bursts gives none.
   The bonus is added to the flowers' points, and never changes what a plant drinks.
 - **A sure win wins.** Whoever calls, and whatever two seeds follow, the final score with its bonus is
-  no worse for the caller than the worst case that the scales or an opponent worked out.
+  no worse for the caller than the worst case that the scales or an opponent worked out. In a second
+  game that's the total of both games, so a sure win wins the match.
+- **A match is two games in one desert, and each gardener starts once.** The second can begin only
+  once the first has had its shower, on bare ground, and there's no third. The first is then kept as it
+  ended. Its score is all that's carried, and the totals are the sums of the two scores. A game's own
+  score and bloom depend only on its desert, its seeds and who called.
+- **A match changes the record once at most.** Its result adds one to the right count, unless its number
+  is already there, and no result is ever changed or dropped. A new match's number isn't in the record.
+- **The result is the true one.** A finished match against an opponent is won, lost or tied by its
+  totals, even when it's left. An unfinished one is a loss on leaving just if you've buried a seed in
+  it. Single games and a friend's matches have no result. That the page records these is only tested.
 - **Plants never drink more whole drops from a plot than its soil holds.** The number of seeds decides
   the rain, which leaves just the drops given above. Whenever a plot's water is shared out, all who
   reach for it drink if it has a drop for each, and otherwise none.
@@ -127,7 +138,7 @@ doesn't run out.
   and ends as it says. Its counts of your pairs, and of those that would win or tie, are exact.
 - **Each opponent calls just when it should.** All three call a sure win. The Jackrabbit also calls if
   at most 1% of your pairs would win or tie, and the Coyote at 2% if it guesses that planting on
-  would lose. The Tortoise wins every game that it calls.
+  would lose. The Tortoise wins every game that it calls, or the match if it calls a second game.
 - **The Tortoise's seed leaves you a sure win only if all of its likely seeds would.** Which seeds are
   likely is only tested.
 - **An opponent's call stays with its test.** A game has a verdict just when the opponent has called.
@@ -136,8 +147,9 @@ doesn't run out.
 These are claimed in site/src/app.stet, of every handler and task. They trust Stet's experimental
 model of a page.
 
-- Nothing is saved except by a move, a new game or the Forecasts switch, and only the New game dialog
-  and the final score's view can start a game.
+- Nothing is saved except by a move, a new game, a match's second game or its result, or the Forecasts
+  switch. Only the New game dialog and the final score's view can start a game, and only the latter a
+  second game. Nothing but starting a new game can forfeit a match.
 - A person's call is made only after they've said yes in a dialog.
 - Nothing asks the browser for a random number, except to start a game.
 
@@ -146,13 +158,17 @@ These are checked at run time.
 - **When a saved game is loaded,** its moves are replayed and an opponent's call is tested again, which
   takes about a tenth of a second. It's set aside if it breaks a rule, or its verdict is missing,
   untrue or too risky. The page then says so. Loading needn't check, and doesn't, that the opponent
-  would have chosen those seeds, or that a Coyote that gambled was behind.
+  would have chosen those seeds, or that a Coyote that gambled was behind. In a match, both games are
+  checked so, the second with the lead that the first really gave.
 - **When a move is saved,** it's dropped unless it adds one allowed move to the newest saved game. It's
   proved that this check lets nothing be taken back, and leaves a finished game alone. Browsers don't
-  lock this storage, so if two tabs save within a few milliseconds, one save can be lost. Each open
+  lock this storage, so if two tabs save within a few milliseconds, one save can be lost, of a move or
+  of the record. Each open
   tab plays the opponent's turn, but they all make the same move.
 - **When a game is started,** it's refused if the newest saved game is under way and isn't the one on
-  the screen, which is then shown instead. It's proved that this check refuses just then.
+  the screen, which is then shown instead. A match is under way from its first seed to its last. A
+  second game is refused unless the newest saved game is the finished first one on the screen. It's
+  proved that these checks refuse just then.
 
 These are only tested.
 
@@ -161,21 +177,23 @@ These are only tested.
   hand, and with a second, plain version of the rules.
 - Which plots are neighbors, and the numbers of seeds in a pouch, in the opening and in a full cloud.
   The claims take those from the code.
-- That session.stet makes the two checks above on a move and on a new game.
-- How well the opponents plant, and their guess at how planting on would end.
+- That session.stet makes the checks above on a move and on a new game, numbers each match, and records
+  it at its last seed or when it's left.
+- How well the opponents plant, and their guess at how planting on would end, with any carried lead.
 - That the Coyote and the Tortoise answer your call with the best pair, as the scales say they will.
 - The rest of the page: its input, that the opponent is asked to move, the figures and colors that it
-  shows (the bonus among them), and that neither a reload nor a replay shows the rain twice. The look
-  of the flowers and the scenery was checked by eye.
+  shows (the bonus, a match's totals and the record among them), and that neither a reload nor a replay
+  shows the rain twice. The look of the flowers and the scenery was checked by eye.
 
 ## The code
 
-- site/src/rules has the game, the bloom and the opponents, with no vars or views.
+- site/src/rules has the game, the bloom, the opponents and the record, with no vars or views.
 - site/src/paint draws on the canvas, from plain values.
 - site/src has the page's state and views. Start at app.stet and session.stet.
 
 A saved verdict is checked by today's rules. So a change to the bloom or the scoring can set aside
-saved games in which an opponent has called, and `stet check` stops to ask about that.
+saved games in which an opponent has called, and `stet check` stops to ask about that. A match keeps
+its first game's moves and not its score, so such a change would also change the lead that's carried.
 
 It uses Stet's look, icons, dialog, toasts, shortcuts and data table. It leaves out tooltips, which
 attach to elements, since a plot is only paint on a canvas. The line under the board does that job.
