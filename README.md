@@ -160,11 +160,10 @@ These are checked at run time.
   untrue or too risky. The page then says so. Loading needn't check, and doesn't, that the opponent
   would have chosen those seeds, or that a Coyote that gambled was behind. In a match, both games are
   checked so, the second with the lead that the first really gave.
-- **When a move is saved,** it's dropped unless it adds one allowed move to the newest saved game. It's
-  proved that this check lets nothing be taken back, and leaves a finished game alone. Browsers don't
-  lock this storage, so if two tabs save within a few milliseconds, one save can be lost, of a move or
-  of the record. Each open
-  tab plays the opponent's turn, but they all make the same move.
+- **When a move is saved,** it's dropped unless it adds one allowed move to the newest saved game.
+  It's proved that this check lets nothing be taken back, and leaves a finished game alone. Browsers
+  don't lock this storage, so if two tabs save within a few milliseconds, one save can be lost, of a
+  move or of the record. Each open tab plays the opponent's turn, but they all make the same move.
 - **When a game is started,** it's refused if the newest saved game is under way and isn't the one on
   the screen, which is then shown instead. A match is under way from its first seed to its last. A
   second game is refused unless the newest saved game is the finished first one on the screen. It's
@@ -197,3 +196,5 @@ its first game's moves and not its score, so such a change would also change the
 
 It uses Stet's look, icons, dialog, toasts, shortcuts and data table. It leaves out tooltips, which
 attach to elements, since a plot is only paint on a canvas. The line under the board does that job.
+It also leaves out tabs. New game's choice of one game or a match has no panels, so it's the look's
+segmented buttons.
