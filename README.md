@@ -40,6 +40,21 @@ would rule out.
 - If a plot hasn't a drop for every plant that reaches it on a day, none of them drinks there.
 - Whoever plants second has an edge, so Play again swaps who starts, and a match has each start once.
 
+### Taking back a seed
+
+**Take back** (or U) returns the newest seed that a person buried to their pouch, and it's their turn
+again. The opponent's answer goes too, whether it's a seed or a call, and one that it's still thinking
+about never lands. The seed isn't left held over the board.
+
+- Each gardener gets one take-back a game, and a fresh one in a match's second game. Between friends
+  the seed's owner spends theirs, so the newest seed stays if they already have.
+- A person's call stands, and so does every seed before it.
+- The shower happens just once, so nothing can be taken back once the game's last seed is buried,
+  whoever buried it.
+- Where a seed can't be taken back, the button is disabled and the key does nothing. Holding the key
+  down counts as one press.
+- A tab that's behind changes nothing by Take back, and shows the newer game.
+
 ### Matches
 
 New game offers one game or a match. A match is two games in the same desert. For the second the
@@ -57,7 +72,7 @@ game and at a match's end. Single games and a friend's matches aren't recorded.
 
 - A match is recorded when its last seed is buried, whether or not anyone watches the bloom.
 - Leaving an unfinished match by New game is a loss once you've buried a seed in it, also between its
-  games. The dialog says so first.
+  games, and even if you took that seed back. The dialog says so first.
 - A match changes the record once at most, whatever is reloaded, replayed or open in another tab.
 
 ### The opponents
@@ -91,8 +106,8 @@ Two Tortoises never called in their 40 games. In all, the second to plant won 21
 
 ### Saved games
 
-The game is saved in the browser after each move. A browser that's killed may lose the last minute's
-moves.
+The game is saved in the browser after each move or take-back. A browser that's killed may lose the
+last minute's. A game that was saved before there were take-backs opens with none spent.
 
 A match goes on after a reload at any point, and both of its games are checked as it's loaded. One that
 can't be read is set aside and counts for nothing. The record is saved apart from it, and survives. A
