@@ -1,4 +1,4 @@
-// A game as it's saved: how it was set up, and the moves so far.
+// A game as it's saved: how it was set up, the moves so far, and the seeds that were taken back.
 import json { Json }
 import ./bloom { Score, bloom, bloom_ignores_owners }
 import ./desert { desert }
@@ -33,25 +33,35 @@ pub fn Setup.at_the_beginning(self) -> Setup {
   Setup { ..self, first: @first.rival(), in_match: Match { number } }
 }
 
+fn Setup.is_person(self, gardener: Gardener) -> Bool { @opponent is none or gardener == :marigold }
+
+// `at` is where the seed stood among the moves, and so how many were left once it had gone.
+pub data TakeBack { gardener: Gardener, planting: Planting, at: Size }
+
 // `verdict` is what the opponent found when it tested its call.
 pub type Journal {
   pub readonly setup: Setup,
   pub readonly moves: List<Move> = [],
   pub readonly verdict: Verdict? = none,
+  pub readonly take_backs: List<TakeBack> = [],
 } where replay(setup, moves) is not none
   // This is proved of every journal that the page makes, and tested on each one that it loads.
   claim fits_the_call(@setup, @moves, @verdict)
   claim if @setup.in_match?.first_game is some(earlier) {
     fits_the_call(@setup.at_the_beginning(), earlier.moves, earlier.verdict)
   }
-  // No seed or call is ever taken back, and a game that has had its shower stays as it is.
+  // Nobody takes back more than one seed in a game.
+  claim Gardener.all.all(gardener => @take_backs.count(spent => spent.gardener == gardener) <= 1)
+  // A move goes only by spending a take-back, which is never given back. A game that has had its
+  // shower stays as it is.
   claim every method {
     @setup == old @setup
-      and (old @moves).is_prefix_of(@moves)
+      and (old @take_backs).is_prefix_of(@take_backs)
+      and ((old @moves).is_prefix_of(@moves) or @take_backs.size > old @take_backs.size)
       and if old @game().has_rained() { self == old self }
   }
 
-pub Journal is Json
+pub Journal is Json { omits_defaults = true }
 
 // If the opponent has called, this is the true verdict on that call, and a risk that it dares to
 // take. Otherwise there's no verdict.
@@ -88,7 +98,10 @@ pub fn Journal.is_opponents_turn(self) -> Bool {
 // It's the same game, one allowed move later.
 fn Journal.follows(self, earlier: Journal) -> Bool {
   move = @moves.last() else return false
-  @setup == earlier.setup and @moves == earlier.moves + [move] and earlier.game().allows(move)
+  @setup == earlier.setup
+    and @take_backs == earlier.take_backs
+    and @moves == earlier.moves + [move]
+    and earlier.game().allows(move)
 }
 
 // A person's move. It's refused if the rules forbid it, or if it would be made for the opponent.
@@ -118,6 +131,7 @@ pub fn Journal.after_opponent(self) -> Journal {
 }
 
 // It comes from the journal alone, so two tabs that race to save the opponent's move save the same.
+// It leaves out the take-backs, so a seed that's buried again gets the same answer.
 fn Journal.whim(self) -> Int { @setup.desert_number *% 100 +% @moves.size }
 
 // A move that was worked out for some other position is dropped.
@@ -125,6 +139,45 @@ pub fn Journal.move_on_to(edit self, next: Journal) {
   claim self == if next.follows(old self) { next } else { old self }
 
   if next.follows(self) { self = next }
+}
+
+pub fn Journal.has_taken_back(self, gardener: Gardener) -> Bool {
+  @take_backs.any(spent => spent.gardener == gardener)
+}
+
+// Who made this move.
+fn Journal.mover(self, at: Int) -> Gardener {
+  replay(@setup, @moves[..at])?.turn else panic("a journal has only moves that were allowed")
+}
+
+// The seed that Take back would return, if any.
+pub fn Journal.allowed_take_back(self) -> TakeBack? {
+  if @game().has_rained() { return none }
+  for at, move in reverse @moves {
+    gardener = @mover(at)
+    if not @setup.is_person(gardener) { continue }
+    :plant(planting) = move else return none
+    if @has_taken_back(gardener) { return none }
+    return TakeBack { gardener, planting, at }
+  }
+
+  none
+}
+
+// `seen` is the game that the player was looking at. Returns whether a seed was taken back.
+pub fn Journal.take_back(edit self, seen: Journal) -> Bool {
+  if self != seen { return false }
+  slip = @allowed_take_back() else return false
+  moves = seen.moves[..slip.at]
+  verdict = if moves.has(:call) { seen.verdict } else { none }
+  self = Journal { ..seen, moves, verdict, take_backs: seen.take_backs + [slip] }
+  true
+}
+
+// The newest take-back, if nobody has moved since.
+pub fn Journal.just_taken_back(self) -> TakeBack? {
+  newest = try @take_backs.last()
+  if newest.at == @moves.size { newest } else { none }
 }
 
 pub fn Journal.is_between_games(self) -> Bool {
@@ -181,7 +234,7 @@ pub fn start_second_game(edit saved: Journal, seen: Journal) -> Bool {
   }
 
   if saved != seen or not saved.is_between_games() { return false }
-  Journal { setup, moves, verdict } = seen
+  Journal { setup, moves, verdict, take_backs: _ } = seen
   number = setup.in_match?.number else panic("only a match has two games")
   in_match = Match { number, first_game: FirstGame { moves, verdict } }
   saved = Journal { setup: Setup { ..setup, first: setup.first.rival(), in_match } }

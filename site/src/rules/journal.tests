@@ -1,6 +1,8 @@
 import json
 import random
-import ./helpers { SavedGame, buried, called_by_jackrabbit, first_game, load, loaded, poppy }
+import ./helpers {
+  SavedGame, all_but_one, buried, called_by_jackrabbit, first_game, lily, load, loaded, poppy,
+}
 
 fn sown_at_random(number: Int, count: Int) -> List<Move> {
   var rng = random.new(number), moves = List<Move>()
@@ -132,4 +134,100 @@ test "a second game doesn't load unless its first is finished, and would load it
   }
 
   expect load(earlier.then([])) is none
+}
+
+fn taken_back(seen: Journal) -> Journal {
+  var saved = copy seen
+  expect saved.take_back(seen)
+  saved
+}
+
+fn planted(journal: Journal, planting: Planting) -> Journal {
+  journal.after(:plant(planting)) else panic("the seed is allowed")
+}
+
+test "a seed that answered the opponent's call goes alone, and one that prompted it takes it along" {
+  answered = json.decode<Journal>(called_by_jackrabbit)
+  called = taken_back(answered)
+  expect called.moves == answered.moves[..8] and called.verdict == answered.verdict
+
+  unanswered = Journal { ..called, take_backs: [] }
+  before = taken_back(unanswered)
+  expect before.moves == answered.moves[..6] and before.verdict is none
+  again = planted(before, poppy("F6")).after_opponent()
+  expect again.moves == unanswered.moves and again.verdict == unanswered.verdict
+}
+
+test "nothing is taken back once it has rained, whoever buried the last seed" {
+  setup = Setup { desert_number: 1, opponent: each(none, some(Opponent.coyote)), first: :marigold }
+  expect Journal { setup, moves: buried(all_but_one()) }.allowed_take_back()?.planting == lily("E3")
+  rained = Journal { setup, moves: buried(all_but_one() + [lily("A4")]) }
+  var saved = copy rained
+  expect not saved.take_back(rained) and saved == rained
+}
+
+test "a move from a tab that missed a take-back is dropped, though its seeds are the same" {
+  seen = Journal(Setup { desert_number: 1, opponent: none, first: :marigold })
+  newest = taken_back(planted(seen, poppy("A1")))
+  var saved = copy newest
+  saved.move_on_to(planted(seen, poppy("D5")))
+  expect saved == newest
+}
+
+test "a save in which a gardener has taken back two seeds doesn't load" {
+  fresh = Journal(Setup { desert_number: 1, opponent: none, first: :marigold })
+  both = json.encode(taken_back(taken_back(planted(planted(fresh, poppy("A1")), poppy("A2")))))
+  expect json.try_decode<Journal>(both)?.take_backs.size == 2
+  expect json.try_decode<Journal>(both.replace("violet", "marigold")) is none
+}
+
+type Step = bury(u8) | call | answer | take_back | take_back_from_behind
+type Steps = List<Step> where it.size <= 16
+
+// The model keeps the whole game from before each seed of a person's, until a person calls.
+test "Take back agrees with a pile of earlier games" (
+  steps: Steps,
+  opening: u8,
+  first: Gardener,
+  has_opponent: Bool,
+) {
+  set_time_limit(120s)
+  opponent = if has_opponent { some(Opponent.jackrabbit) } else { none }
+  var saved = Journal(Setup { desert_number: 1, opponent, first })
+  var pile = List<Journal>(), spent = List<Gardener>(), behind = copy saved
+  for step in List.filled(opening % 15, Step.bury(opening)) + steps {
+    seen = copy saved
+    game = seen.game()
+    match step {
+      :bury(_) | :answer if seen.is_opponents_turn() => saved.move_on_to(seen.after_opponent())
+      :bury(drawn) if not game.has_rained() => {
+        choices = game.garden.choices(game.turn)
+        saved.move_on_to(planted(seen, choices[drawn % choices.size]))
+        pile.push(seen)
+      }
+      :call => if seen.after(:call) is some(next) {
+        saved.move_on_to(next)
+        pile.clear()
+      }
+      :take_back => if not game.has_rained()
+          and pile.last() is some(earlier)
+          and not spent.has(earlier.game().turn) {
+        expect saved.take_back(seen)
+        expect saved.game() == earlier.game() and saved.verdict == earlier.verdict
+        expect saved.just_taken_back()?.gardener == earlier.game().turn
+        spent.push(earlier.game().turn)
+        _ = pile.pop()
+      } else {
+        expect not saved.take_back(seen) and saved == seen
+      }
+      :take_back_from_behind if behind != seen =>
+        expect not saved.take_back(behind) and saved == seen
+      else => {}
+    }
+
+    if saved.moves.size > seen.moves.size { expect saved.just_taken_back() is none }
+    behind = seen
+  }
+
+  expect json.decode<Journal>(json.encode(saved)) == saved
 }
