@@ -188,18 +188,21 @@ pub fn Journal.is_between_games(self) -> Bool {
 pub fn Journal.is_over(self) -> Bool { @setup.stage() != :first_game and @game().has_rained() }
 
 pub fn Journal.is_under_way(self) -> Bool {
-  (@setup.stage() == :second_game or not @moves.is_empty()) and not @is_over()
+  has_begun = not @moves.is_empty() or not @take_backs.is_empty()
+  (@setup.stage() == :second_game or has_begun) and not @is_over()
 }
 
 // `seen` is the game that the player was looking at. Returns whether the new one was begun.
 pub fn start_over(edit saved: Journal, seen: Journal, setup: Setup) -> Bool {
+  spec is_untouched = old (saved.moves.is_empty() and saved.take_backs.is_empty())
+
   proved require setup.stage() != :second_game
 
   // It's refused just when it would end a game or a match with moves that the player hasn't seen.
   claim result
     == old (saved == seen or match saved.setup.stage() {
-      :single_game => saved.moves.is_empty() or saved.game().has_rained()
-      :first_game => saved.moves.is_empty()
+      :single_game => is_untouched or saved.game().has_rained()
+      :first_game => is_untouched
       :second_game => saved.game().has_rained()
     })
 

@@ -52,7 +52,7 @@ pub fn is_lost_by_leaving(journal: Journal) -> Bool {
   claim result
     == (journal.setup.opponent is not none and match journal.setup.stage() {
       :single_game => false
-      :first_game => game.garden.buried_by(:marigold) > 0
+      :first_game => game.garden.buried_by(:marigold) > 0 or journal.has_taken_back(:marigold)
       :second_game => not game.has_rained()
     })
 
@@ -64,6 +64,7 @@ pub fn is_lost_by_leaving(journal: Journal) -> Bool {
   }
 
   journal.setup.stage() == :second_game
+    or journal.has_taken_back(:marigold)
     or journal.game().garden.beds.any(bed => bed.plant?.owner == :marigold)
 }
 

@@ -1,9 +1,10 @@
 import json
 import ./game { Move }
+import ./garden { Gardener }
 import ./helpers {
   SavedGame, all_but_one, buried, called, first_game, ironwood, lily, loaded, poppy,
 }
-import ./journal { Setup }
+import ./journal { Setup, start_over }
 
 // Whoever plants first calls after the opening, and wins by 35.
 fn rout() -> List<Move> {
@@ -36,6 +37,14 @@ test "an unfinished match is lost by leaving once you've buried a seed in it" {
   journal = loaded(saved)
   expect final_result(journal) is none and is_lost_by_leaving(journal) == is_lost
   expect result_on_leaving(journal)?.outcome == if is_lost { some(Outcome.lost) } else { none }
+}
+
+test "taking back your only seed doesn't make a match free to leave, or to end unseen" {
+  (first, seeds) = each((Gardener.marigold, 1), (:marigold, 2), (:violet, 2))
+  seen = loaded(first_game(:coyote, first, rout()[..seeds]))
+  var saved = copy seen
+  expect saved.take_back(seen) and result_on_leaving(saved)?.outcome == :lost
+  expect not start_over(edit saved, Journal(seen.setup), seen.setup)
 }
 
 test "single games and a friend's matches have no result" {
