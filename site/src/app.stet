@@ -15,17 +15,21 @@ import ./session
 import ./shower
 import ./standing { Standing }
 import ./status { Status }
+import ./take_back { TakeBackButton }
 
 // These cover every handler and task. A game changes only through `session.save`, which adds at
-// most one allowed move, and only the two views that offer the next game can replace it.
+// most one allowed move, or by Take back. Only the two views that offer the next game can replace
+// it.
 claim never uses Storage.set except [
   session.save,
+  session.take_back,
   session.start,
   session.start_second_game,
   session.add_to_record,
   ForecastSwitch,
 ]
 
+claim never uses session.take_back except [TakeBackButton, keys.press]
 claim never uses session.start except [NewGame, Harvest]
 claim never uses session.start_second_game except [Harvest]
 
@@ -56,6 +60,7 @@ view Page() {
       <h1>"Call the One Shower"</h1>
       <Standing/>
       <ForecastSwitch/>
+      <TakeBackButton/>
       <button on.click={@shows_guide = true}>"How to play"</button>
       <button on.click={@is_setting_up = true}>"New game"</button>
     </header>

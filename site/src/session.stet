@@ -1,5 +1,5 @@
-// The game or match that's being played. It's saved in the browser after every move, and the
-// record after every match.
+// The game or match that's being played. It's saved in the browser after every move or take-back,
+// and the record after every match.
 import storage
 import worker
 import widgets/toasts
@@ -33,6 +33,8 @@ pub live is_record_unreadable = @saved_record.is_unreadable
 pub live player: Gardener = if @setup.opponent is none { @current.turn } else { :marigold }
 pub live can_play = not @current.has_rained() and @current.turn == @player
 pub live is_opponents_turn = @saved.value.is_opponents_turn()
+pub live can_take_back = @saved.value.allowed_take_back() is not none
+pub live just_taken_back = @saved.value.just_taken_back()
 
 // This follows "win" or "lose" wherever the page judges a second game.
 pub live the_match: Text = if @stage == :second_game { " the match" } else { "" }
@@ -67,6 +69,13 @@ pub fn start_second_game() {
   seen = @saved.value
   if not @saved.change(newest => journal.start_second_game(edit newest, seen)) {
     toasts.show("Another tab has moved on from that game.")
+  }
+}
+
+pub fn take_back() {
+  seen = @saved.value
+  if not @saved.change(newest => newest.take_back(seen)) {
+    toasts.show("Another tab has changed this game, so nothing was taken back.")
   }
 }
 

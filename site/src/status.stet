@@ -23,6 +23,10 @@ fn news() -> Text {
     return "Your saved game couldn’t be read, so here’s a new one. Pick a seed and bury it in a plot."
   }
 
+  if session.just_taken_back is some(slip) {
+    return "{name_of(slip.gardener)} took back {in_words(slip.planting)}."
+  }
+
   if session.current.caller is some(caller) { return news_of_call(caller) }
   if session.moves.last() is some(:plant(planting)) {
     return "{name_of(session.current.turn.rival())} buried {in_words(planting)}."

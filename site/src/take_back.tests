@@ -1,0 +1,219 @@
+import test_tabs { BrowserTab, css, open_blank_tab, open_tab, wait }
+import ./rules/helpers { all_but_one, buried, first_game, ironwood, lily, poppy }
+import ./steps {
+  bury, click_plot, close_race, marker_on, open_game, open_saved, poppy_rush, text_of, the_six,
+}
+
+with test_tabs
+
+// The button is disabled and the key does nothing, also after a reload.
+fn expect_refused(tab: BrowserTab) {
+  saved = tab.stored(:local, "game")
+  for _ in 0..2 {
+    tab.press("u")
+    expect tab.is_disabled("Take back") and tab.stored(:local, "game") == saved
+    expect not tab.screen().contains("Another tab")
+    tab.reload()
+  }
+}
+
+test "friends each take back a seed of a game that was saved before there were take-backs" {
+  set_time_limit(120s)
+  tab = open_game(poppy_rush())
+  tab.click("Take back")
+  expect text_of(tab, ".news") == "Violet took back an ironwood at F5."
+  expect text_of(tab, ".headline") == "Violet’s turn"
+  expect text_of(tab, ".pouch span") == "Poppy ×4 | Ghost lily ×3 | Ironwood ×1"
+  expect tab.is_visible("bursts in 11 seeds") and tab.is_disabled("Calling opens in 1 seed")
+  expect text_of(tab, ".forecast .points") == "41 : 0 | 45 : 24 | 45 : 50"
+  tab.click("Take back")
+  expect_refused(tab)
+  expect text_of(tab, ".news") == "Marigold took back a poppy at F4."
+  expect text_of(tab, ".headline") == "Marigold’s turn" and tab.is_visible("bursts in 12 seeds")
+}
+
+test "the opponent's seed goes with yours, comes again for the same seed, and then stays" {
+  set_time_limit(120s)
+  tab = open_game([], opponent: :jackrabbit)
+  expect tab.is_disabled("Take back")
+  click_plot(tab, "A1")
+  wait(1s)
+  expect text_of(tab, ".news") == "Jackrabbit buried an ironwood at E4."
+  expect marker_on(tab, "A1") == :marigold and marker_on(tab, "E4") == :violet
+  tab.press("u")
+  expect text_of(tab, ".news") == "You took back a poppy at A1."
+  expect marker_on(tab, "A1") != :marigold and marker_on(tab, "E4") != :violet
+  expect text_of(tab, ".pouch span").starts_with("Poppy ×4")
+    and tab.is_visible("bursts in 16 seeds")
+  click_plot(tab, "A1")
+  wait(1s)
+  expect text_of(tab, ".news") == "Jackrabbit buried an ironwood at E4."
+  expect_refused(tab)
+}
+
+test "a move that the opponent is still thinking about never lands, from this tab or another" {
+  set_time_limit(120s)
+  tab = open_game([], opponent: :tortoise, first: :violet)
+  wait(2s)
+  expect text_of(tab, ".news") == "Tortoise buried an ironwood at D3."
+  expect tab.is_disabled("Take back")
+  other = open_tab("/")
+  other.set_frame_rate(2)
+  bury(tab, [lily("A1")])
+  for either in [tab, other] {
+    expect text_of(either, ".headline") == "Tortoise is thinking…"
+  }
+
+  tab.click("Take back")
+  wait(5s)
+  for either in [tab, other] {
+    expect text_of(either, ".headline") == "Your turn" and either.is_visible("bursts in 15 seeds")
+    expect text_of(either, ".news") == "You took back a ghost lily at A1."
+  }
+
+  expect marker_on(tab, "D3") == :violet
+}
+
+test "the opponent's call goes with the seed that it answered" {
+  set_time_limit(120s)
+  tab = open_game(close_race("F6")[..6], opponent: :jackrabbit)
+  wait(1s)
+  before = text_of(tab, ".pouch, .forecast, .scales")
+  click_plot(tab, "F6")
+  wait(1s)
+  expect text_of(tab, ".news")
+    == "Jackrabbit called the shower! It tested all 3,280 pairs of seeds you could bury, and 15 would win or tie."
+  tab.click("Take back")
+  for _ in 0..2 {
+    wait(1s)
+    expect text_of(tab, ".pouch, .forecast, .scales") == before
+    tab.reload()
+  }
+
+  wait(1s)
+  expect text_of(tab, ".headline") == "Your turn" and tab.is_visible("bursts in 10 seeds")
+  expect text_of(tab, ".forecast .points").starts_with("20 : 47 |")
+  expect tab.texts(css(".pan b"))[1] == "Call: lose by 44"
+  expect tab.texts(css(".pan"))[1].contains("At worst.")
+  click_plot(tab, "F5")
+  wait(1s)
+  expect text_of(tab, ".news") == "Jackrabbit buried an ironwood at B3."
+}
+
+// From the six, Marigold calls, and Violet thinks better of her first answer.
+fn call_slip_and_answer(tab: BrowserTab) {
+  tab.click("Call the shower")
+  tab.click("Let it rain")
+  expect_refused(tab)
+  bury(tab, [poppy("A2")])
+  tab.click("Take back")
+  expect text_of(tab, ".headline") == "Violet’s last two seeds"
+  expect text_of(tab, ".news") == "Violet took back a poppy at A2."
+  expect tab.is_disabled("The shower is called") and tab.is_disabled("Take back")
+  bury(tab, [ironwood("C7"), ironwood("C8")])
+  tab.type("Day", "7")
+  expect text_of(tab, ".scoreboard dd") == "64 | 29"
+}
+
+test "a person's call stands, and so does every seed before it" {
+  call_slip_and_answer(open_game(the_six()))
+}
+
+test "a match's second game gives a fresh take-back, and keeps the lead" {
+  set_time_limit(120s)
+  tab = open_saved(first_game(none, :marigold, buried(the_six())))
+  call_slip_and_answer(tab)
+  tab.click("Play the second game")
+  expect tab.is_disabled("Take back")
+  bury(tab, [poppy("D3")])
+  tab.click("Take back")
+  expect text_of(tab, ".headline") == "Violet’s turn"
+  expect text_of(tab, ".pouch span") == "Poppy ×4 | Ghost lily ×3 | Ironwood ×3"
+  expect text_of(tab, ".standing") == "Match: game 2 of 2. Marigold leads by 35 from game 1."
+}
+
+// A second browser stands in for a tab that doesn't hear of the first one's saves.
+fn deaf_twin_of(tab: BrowserTab) -> BrowserTab {
+  twin = open_blank_tab(browser: "unheard")
+  twin.store(:local, "game", tab.stored(:local, "game"))
+  twin.visit("/")
+  twin.set_frame_rate(2)
+  twin
+}
+
+test "a tab that's behind takes nothing back, and shows the newer game" {
+  set_time_limit(120s)
+  tab = open_game(poppy_rush()[..2])
+  other = deaf_twin_of(tab)
+  tab.click("Take back")
+  bury(tab, [lily("A1"), poppy("D7")])
+  newest = tab.stored(:local, "game")
+  other.store(:local, "game", newest, is_heard: false)
+  other.click("Take back")
+  expect other.stored(:local, "game") == newest and other.screen().contains("Another tab")
+  expect ["D3", "A1", "D7"].map(name => marker_on(other, name)) == [:marigold, :violet, :marigold]
+  expect marker_on(other, "C2") != :violet and other.is_visible("bursts in 13 seeds")
+  other.click("Take back")
+  expect text_of(other, ".news") == "Marigold took back a poppy at D7."
+}
+
+test "a tab that missed a take-back can't give it back, though it shows the same seeds" {
+  tab = open_game([poppy("A1"), ironwood("E4")], opponent: :jackrabbit)
+  other = deaf_twin_of(tab)
+  tab.click("Take back")
+  click_plot(tab, "A1")
+  wait(1s)
+  newest = tab.stored(:local, "game")
+  other.store(:local, "game", newest, is_heard: false)
+  if each(true, false) { other.click("Take back") } else { click_plot(other, "D5") }
+  expect other.stored(:local, "game") == newest and other.is_disabled("Take back")
+}
+
+test "an opponent that's thinking in a tab that missed the take-back doesn't land its move" {
+  tab = open_game([poppy("A1")], opponent: :jackrabbit)
+  other = deaf_twin_of(tab)
+  tab.click("Take back")
+  newest = tab.stored(:local, "game")
+  other.store(:local, "game", newest, is_heard: false)
+  expect text_of(other, ".headline") == "Jackrabbit is thinking…"
+  wait(2s)
+  expect other.stored(:local, "game") == newest and text_of(other, ".headline") == "Your turn"
+}
+
+test "the seed that brings the shower can't be taken back" {
+  tab = open_game(all_but_one())
+  bury(tab, [lily("A4")])
+  expect text_of(tab, ".headline") == "The one shower"
+  expect_refused(tab)
+}
+
+test "holding the key down takes back one seed, and the keys still work once the button is disabled" {
+  tab = open_game(poppy_rush())
+  tab.key_down("u")
+  tab.key_repeat("u")
+  tab.key_up("u")
+  expect text_of(tab, ".news") == "Violet took back an ironwood at F5."
+  tab.click("Take back")
+  tab.press("2")
+  expect text_of(tab, ".pouch [aria-pressed=true] b") == "Ghost lily"
+}
+
+test "there's one take-back while nothing can be saved" {
+  tab = open_game([], opponent: :jackrabbit)
+  tab.set_storage_full(true)
+  click_plot(tab, "A1")
+  tab.click("Take back")
+  expect text_of(tab, ".news") == "You took back a poppy at A1."
+  click_plot(tab, "A2")
+  expect tab.is_disabled("Take back") and tab.is_visible("bursts in 15 seeds")
+}
+
+test "leaving a match is a loss, though you took back your only seed" {
+  tab = open_saved(first_game(:coyote, :marigold, buried([poppy("A1")])))
+  tab.click("Take back")
+  tab.click("New game")
+  expect tab.is_visible("Leaving this match counts as a loss against the Coyote.")
+  tab.click("Start")
+  tab.click("New game")
+  expect tab.texts(css(".rivals .record"))[1] == "0 won, 1 lost, 0 tied"
+}
