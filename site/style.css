@@ -154,8 +154,10 @@ dialog h3 { margin-top: 1rem; font-size: 1.15rem }
 @media (max-width: 56rem) {
   /* The table of points reaches 10px past each side of its column. */
   main { grid-template-columns: minmax(0, 1fr); padding: 0.5rem 0.75rem }
-  main > header > label { margin-inline-end: auto }
-  h1 { flex-basis: 100% }
+  /* The title leaves room for just the switch, so the buttons have the row above the board. */
+  h1 { flex-basis: calc(100% - 8rem) }
+  main > header > button { padding-inline: 0.55rem }
+  .take-back { margin-inline-end: auto }
   .standing { order: 1; flex-basis: 100%; margin: 0 }
   .caption { min-height: 3lh }
   aside { gap: 0.75rem }

@@ -12,6 +12,7 @@ test "the guide opens and closes" {
   expect tab.is_visible("Calling the shower")
   expect tab.has_text(css(".guide"), "call the rain, which scores you 25 points.")
   expect tab.has_text(css(".guide"), "two games in the same desert")
+  expect tab.has_text(css(".guide"), "Each gardener gets one take-back a game")
   tab.click("Back to the desert")
   expect not tab.is_visible("Calling the shower")
 }

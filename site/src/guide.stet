@@ -41,6 +41,16 @@ pub view Guide(on.close) {
       "scores you {call_bonus} points. Your rival buries two last seeds, and then it falls. "
       "If nobody calls, it falls at {bursting_seeds} seeds, and nobody gets those points."
     </p>
+    <h3>"Taking back a seed"</h3>
+    <p>
+      "Slipped? Take back, or the key U, returns the newest seed that a person buried to their "
+      "pouch, and it’s their turn again. An opponent’s answer goes too, even a call. Each gardener "
+      "gets one take-back a game, and between friends the seed’s owner spends theirs."
+    </p>
+    <p>
+      "A person’s call stands, and so does every seed before it. Once the game’s last seed is "
+      "buried the rain falls, and nothing can be taken back."
+    </p>
     <h3>"Matches"</h3>
     <p>
       "Planting second is an edge, so New game also offers a match: two games in the same desert, "
@@ -52,7 +62,8 @@ pub view Guide(on.close) {
     </p>
     <p>
       "Your matches won, lost and tied against each opponent are kept, and shown in New game. Once "
-      "you’ve buried a seed in a match, leaving it unfinished counts as a loss."
+      "you’ve buried a seed in a match, leaving it unfinished counts as a loss, even if you took "
+      "that seed back."
     </p>
     <details>
       <summary>"Keys"</summary>

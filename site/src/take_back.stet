@@ -12,7 +12,7 @@ pub fn press() {
 }
 
 pub view TakeBackButton() {
-  <button disabled={not session.can_take_back} on.click={press()}>
+  <button class="take-back" disabled={not session.can_take_back} on.click={press()}>
     <Icon name={icons.undo_2}/>"Take back"
   </button>
 }

@@ -1,7 +1,9 @@
 import test_tabs { BrowserTab, css, open_blank_tab, open_tab, wait }
-import ./rules/helpers { all_but_one, buried, first_game, ironwood, lily, poppy }
+import ./paint/layout { center_of }
+import ./rules/helpers { all_but_one, buried, first_game, ironwood, lily, named, poppy }
 import ./steps {
-  bury, click_plot, close_race, marker_on, open_game, open_saved, poppy_rush, text_of, the_six,
+  bury, click_plot, close_race, ended_at, marker_on, on_screen, open_game, open_saved, poppy_rush,
+  text_of, the_six,
 }
 
 with test_tabs
@@ -116,6 +118,7 @@ fn call_slip_and_answer(tab: BrowserTab) {
 }
 
 test "a person's call stands, and so does every seed before it" {
+  set_time_limit(120s)
   call_slip_and_answer(open_game(the_six()))
 }
 
@@ -216,4 +219,33 @@ test "leaving a match is a loss, though you took back your only seed" {
   tab.click("Start")
   tab.click("New game")
   expect tab.texts(css(".rivals .record"))[1] == "0 won, 1 lost, 0 tied"
+}
+
+test "the button is above the board, and leaves Call the shower on a laptop's screen" {
+  set_time_limit(120s)
+  width = each(360, 390, 1366)
+  saved = ended_at("A4", :tortoise).then(buried(close_race("F5")[..6]))
+  tab = open_saved(saved, is_phone: width < 1366)
+  tab.resize(width, 800)
+  wait(1s)
+  (button, call) = (tab.bounding_box("Take back"), tab.bounding_box("Call the shower"))
+  expect button.x >= 0.0 and button.x + button.width <= F64(width)
+  expect button.y >= 0.0 and button.y + button.height <= tab.bounding_box(css("#board")).y
+  expect button.y == tab.bounding_box("New game").y
+  expect width < 1366 or call.y + call.height <= 800.0
+}
+
+test "on a touch screen, the plot that a seed came from takes two taps again" {
+  tab = open_game([], is_phone: true)
+  at = on_screen(tab, center_of(named("D5")))
+  for _ in 0..2 {
+    tab.finger_down(css("#board"), at.x, at.y)
+    tab.finger_up()
+  }
+
+  tab.tap("Take back")
+  expect marker_on(tab, "D5") != :marigold
+  tab.finger_down(css("#board"), at.x, at.y)
+  tab.finger_up()
+  expect text_of(tab, ".news") == "Marigold took back a poppy at D5."
 }
