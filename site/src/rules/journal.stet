@@ -60,6 +60,14 @@ pub type Journal {
       and ((old @moves).is_prefix_of(@moves) or @take_backs.size > old @take_backs.size)
       and if old @game().has_rained() { self == old self }
   }
+  // A person's call stands, and so does every move before it.
+  claim every method {
+    every at, move in old @moves {
+      if move is :call and @setup.is_person((old self).mover(at)) {
+        (old @moves)[..at + 1].is_prefix_of(@moves)
+      }
+    }
+  }
 
 pub Journal is Json { omits_defaults = true }
 
@@ -147,11 +155,21 @@ pub fn Journal.has_taken_back(self, gardener: Gardener) -> Bool {
 
 // Who made this move.
 fn Journal.mover(self, at: Int) -> Gardener {
+  proved require 0 <= at < @moves.size
+  claim never panics
+
+  if @setup.start() is some(start) {
+    proof earlier_moves_were_allowed(start, @moves, at)
+  }
+
   replay(@setup, @moves[..at])?.turn else panic("a journal has only moves that were allowed")
 }
 
 // The seed that Take back would return, if any.
 pub fn Journal.allowed_take_back(self) -> TakeBack? {
+  claim never panics
+  claim every slip: TakeBack { (result == slip) == @may_take_back(slip) }
+
   if @game().has_rained() { return none }
   for at, move in reverse @moves {
     gardener = @mover(at)
@@ -164,8 +182,28 @@ pub fn Journal.allowed_take_back(self) -> TakeBack? {
   none
 }
 
+// It hasn't rained, this seed is the newest move that a person made, and its owner has their
+// take-back.
+spec fn Journal.may_take_back(self, slip: TakeBack) -> Bool {
+  not @game().has_rained()
+    and @moves.get(slip.at) == Move.plant(slip.planting)
+    and @mover(slip.at) == slip.gardener
+    and @setup.is_person(slip.gardener)
+    and not @has_taken_back(slip.gardener)
+    and every later in slip.at + 1..@moves.size { not @setup.is_person(@mover(later)) }
+}
+
 // `seen` is the game that the player was looking at. Returns whether a seed was taken back.
 pub fn Journal.take_back(edit self, seen: Journal) -> Bool {
+  claim never panics
+  claim result == (old self == seen and seen.allowed_take_back() is not none)
+  claim result or self == old self
+  claim if result and seen.allowed_take_back() is some(slip) {
+    @moves == seen.moves[..slip.at]
+      and @take_backs == seen.take_backs + [slip]
+      and @game().turn == slip.gardener
+  }
+
   if self != seen { return false }
   slip = @allowed_take_back() else return false
   moves = seen.moves[..slip.at]
@@ -226,11 +264,12 @@ pub fn start_second_game(edit saved: Journal, seen: Journal) -> Bool {
       and saved.setup.in_match?.first_game == FirstGame { moves: seen.moves, verdict: seen.verdict }
   }
 
-  // The same desert is bare again, the other gardener starts, and just that game's score is
-  // carried.
+  // The same desert is bare again, the other gardener starts, both have a take-back, and just that
+  // game's score is carried.
   claim if result {
     game = saved.game()
     saved.moves.is_empty()
+      and saved.take_backs.is_empty()
       and game.garden == desert(seen.setup.desert_number)
       and game.turn != seen.setup.first
       and game.carried == seen.game().score()
@@ -296,6 +335,15 @@ spec fn played(start: Game, moves: [Move]) -> Game? {
   game
 }
 
+proof fn earlier_moves_were_allowed(start: Game, moves: [Move], at: Int) {
+  require 0 <= at <= moves.size
+  claim if played(start, moves) is not none { played(start, moves[..at]) is not none }
+
+  if at < moves.size {
+    earlier_moves_were_allowed(start, moves[..moves.size - 1], at)
+  }
+}
+
 // The garden has this ground's soil, the seeds of these moves, and no others.
 spec fn is_sown_by(moves: [Move], ground: Garden, garden: Garden) -> Bool {
   (every plot: Plot { garden.beds[plot].soil == ground.beds[plot].soil })
@@ -324,6 +372,44 @@ pub proof fn same_seeds_bloom_alike(one: Journal, other: Journal) {
   }
 
   bloom_ignores_owners(first, second)
+}
+
+// A person buries a seed, and presses Take back before the opponent has answered or after.
+pub proof fn a_take_back_restores_the_game(before: Journal, planting: Planting, waits: Bool) {
+  require before.after(:plant(planting)) is not none
+
+  spec planted = before.after(:plant(planting)) else before
+  spec seen = if waits and planted.is_opponents_turn() { planted.after_opponent() } else { planted }
+
+  claim (after_take_back(seen) is none)
+    == (seen.game().has_rained() or before.has_taken_back(before.game().turn))
+  claim if after_take_back(seen) is some(now) {
+    now.moves == before.moves and now.game() == before.game() and now.verdict == before.verdict
+  }
+
+  slip = TakeBack { gardener: before.game().turn, planting, at: before.moves.size }
+  prove seen.moves[..slip.at] == before.moves and seen.moves[slip.at] == Move.plant(planting)
+  prove seen.mover(slip.at) == slip.gardener and seen.setup.is_person(slip.gardener)
+  prove every later in slip.at + 1..seen.moves.size {
+    seen.moves[..later] == planted.moves and not seen.setup.is_person(seen.mover(later))
+  }
+
+  prove seen.has_taken_back(slip.gardener) == before.has_taken_back(slip.gardener)
+  prove if seen.allowed_take_back() is some(found) { seen.may_take_back(found) and found == slip }
+  prove (seen.allowed_take_back() == slip) == seen.may_take_back(slip)
+}
+
+spec fn after_take_back(seen: Journal) -> Journal? {
+  var saved = copy seen
+  if saved.take_back(seen) { saved } else { none }
+}
+
+// The opponent answers the same moves in the same way, whatever was taken back on the way to them.
+pub proof fn the_same_seed_gets_the_same_answer(one: Journal, other: Journal) {
+  require one.setup == other.setup, one.moves == other.moves, one.is_opponents_turn()
+
+  claim other.is_opponents_turn()
+  claim one.after_opponent().moves == other.after_opponent().moves
 }
 
 // This holds of a match at any point, and of one that was loaded.
