@@ -107,7 +107,9 @@ Two Tortoises never called in their 40 games. In all, the second to plant won 21
 ### Saved games
 
 The game is saved in the browser after each move or take-back. A browser that's killed may lose the
-last minute's. A game that was saved before there were take-backs opens with none spent.
+last minute's. A game that was saved before there were take-backs opens with none spent. A release
+from before them doesn't know of any, so if it's still open in a tab, or is rolled back to, its next
+save of the game forgets those that were spent.
 
 A match goes on after a reload at any point, and both of its games are checked as it's loaded. One that
 can't be read is set aside and counts for nothing. The record is saved apart from it, and survives. A
@@ -124,9 +126,16 @@ These are proved of the code in site/src/rules. The proofs trust Stet's librarie
 doesn't run out.
 
 - **The shower happens exactly once.** Until it rains there's always a seed to bury, and each one
-  brings the rain one nearer. No move is accepted after it, and no seed is ever dug up. It can be
-  called only once, and only after the opening. That buries nothing, and leaves the rival exactly two
-  moves. An opponent always comes up with an allowed move, and never panics or hangs.
+  brings the rain one nearer. No move or take-back is accepted after it, and no move digs up a seed.
+  A game holds one call at most, made after the opening. That buries nothing, and leaves the rival
+  exactly two moves. An opponent always comes up with an allowed move, and never panics or hangs.
+- **A take-back restores the game.** Whether or not the opponent has answered, the seeds, pouches, turn,
+  cloud, call and carried lead are just as they were before that seed, and the opponent answers the
+  same seed in the same way. That the forecasts and the scales then show as they did is only tested.
+- **Nobody takes back more than one seed in a game.** No move leaves a game unless a take-back is spent,
+  none is ever given back, and a second game begins with none spent. A seed can be taken back just if
+  it's the newest move that a person made, its owner has their take-back, and it hasn't rained. So a
+  person's call stands, with every move before it.
 - **The same seeds in the same plots of a desert give the same bloom,** whatever their order, whoever
   buried each and whoever called. Each drop scores as in the table above, for the plant's owner.
 - **A called game gives exactly 25 points, once, to the caller alone.** A cloud that bursts gives none.
@@ -142,7 +151,8 @@ doesn't run out.
   is already there, and no result is ever changed or dropped. A new match's number isn't in the record.
 - **The result is the true one.** A finished match against an opponent is won, lost or tied by its
   totals, even when it's left. An unfinished one is a loss on leaving just if you've buried a seed in
-  it. Single games and a friend's matches have no result. That the page records these is only tested.
+  it, even one that you took back. Single games and a friend's matches have no result. That the page
+  records these is only tested.
 - **Plants never drink more whole drops from a plot than its soil holds.** The number of seeds decides
   the rain, which leaves just the drops given above. Whenever a plot's water is shared out, all who
   reach for it drink if it has a drop for each, and otherwise none.
@@ -162,9 +172,10 @@ doesn't run out.
 These are claimed in site/src/app.stet, of every handler and task. They trust Stet's experimental
 model of a page.
 
-- Nothing is saved except by a move, a new game, a match's second game or its result, or the Forecasts
-  switch. Only the New game dialog and the final score's view can start a game, and only the latter a
-  second game. Nothing but starting a new game can forfeit a match.
+- Nothing is saved except by a move, a take-back, a new game, a match's second game or its result, or
+  the Forecasts switch. Only the New game dialog and the final score's view can start a game, and only
+  the latter a second game. Nothing but starting a new game can forfeit a match.
+- Only the Take back button and the keyboard's shortcuts can take back a seed.
 - A person's call is made only after they've said yes in a dialog.
 - Nothing asks the browser for a random number, except to start a game.
 
@@ -174,15 +185,19 @@ These are checked at run time.
   takes about a tenth of a second. It's set aside if it breaks a rule, or its verdict is missing,
   untrue or too risky. The page then says so. Loading needn't check, and doesn't, that the opponent
   would have chosen those seeds, or that a Coyote that gambled was behind. In a match, both games are
-  checked so, the second with the lead that the first really gave.
+  checked so, the second with the lead that the first really gave. A game in which a gardener has two
+  take-backs is set aside too.
 - **When a move is saved,** it's dropped unless it adds one allowed move to the newest saved game.
-  It's proved that this check lets nothing be taken back, and leaves a finished game alone. Browsers
-  don't lock this storage, so if two tabs save within a few milliseconds, one save can be lost, of a
-  move or of the record. Each open tab plays the opponent's turn, but they all make the same move.
+  It's proved that this check loses no move or spent take-back, and leaves a finished game alone.
+  Browsers don't lock this storage, so if two tabs save within a few milliseconds, one save can be
+  lost, of a move, a take-back or the record. Each open tab plays the opponent's turn, but they all
+  make the same move.
+- **When a seed is taken back,** nothing changes unless the newest saved game is the one on the screen,
+  down to its take-backs. That's proved of the check.
 - **When a game is started,** it's refused if the newest saved game is under way and isn't the one on
-  the screen, which is then shown instead. A match is under way from its first seed to its last. A
-  second game is refused unless the newest saved game is the finished first one on the screen. It's
-  proved that these checks refuse just then.
+  the screen, which is then shown instead. A match is under way from its first seed, even if that was
+  taken back, to its last. A second game is refused unless the newest saved game is the finished first
+  one on the screen. It's proved that these checks refuse just then.
 
 These are only tested.
 
@@ -191,8 +206,8 @@ These are only tested.
   hand, and with a second, plain version of the rules.
 - Which plots are neighbors, and the numbers of seeds in a pouch, in the opening and in a full cloud.
   The claims take those from the code.
-- That session.stet makes the checks above on a move and on a new game, numbers each match, and records
-  it at its last seed or when it's left.
+- That session.stet makes the checks above on a move, a take-back and a new game, numbers each match,
+  and records it at its last seed or when it's left.
 - How well the opponents plant, and their guess at how planting on would end, with any carried lead.
 - That the Coyote and the Tortoise answer your call with the best pair, as the scales say they will.
 - The rest of the page: its input, that the opponent is asked to move, the figures and colors that it
