@@ -43,7 +43,8 @@ pub type Journal {
   pub readonly setup: Setup,
   pub readonly moves: List<Move> = [],
   pub readonly verdict: Verdict? = none,
-  pub readonly take_backs: List<TakeBack> = [],
+  // It's none until the first, so that a game without one is saved as it always was.
+  taken_back: List<TakeBack>? = none,
 } where replay(setup, moves) is not none
   // This is proved of every journal that the page makes, and tested on each one that it loads.
   claim fits_the_call(@setup, @moves, @verdict)
@@ -51,13 +52,15 @@ pub type Journal {
     fits_the_call(@setup.at_the_beginning(), earlier.moves, earlier.verdict)
   }
   // Nobody takes back more than one seed in a game.
-  claim Gardener.all.all(gardener => @take_backs.count(spent => spent.gardener == gardener) <= 1)
+  claim if @taken_back is some(all) {
+    Gardener.all.all(gardener => all.count(spent => spent.gardener == gardener) <= 1)
+  }
   // A move goes only by spending a take-back, which is never given back. A game that has had its
   // shower stays as it is.
   claim every method {
     @setup == old @setup
-      and (old @take_backs).is_prefix_of(@take_backs)
-      and ((old @moves).is_prefix_of(@moves) or @take_backs.size > old @take_backs.size)
+      and (old @take_backs()).is_prefix_of(@take_backs())
+      and ((old @moves).is_prefix_of(@moves) or @take_backs().size > old @take_backs().size)
       and if old @game().has_rained() { self == old self }
   }
   // A person's call stands, and so does every move before it.
@@ -69,7 +72,7 @@ pub type Journal {
     }
   }
 
-pub Journal is Json { omits_defaults = true }
+pub Journal is Json
 
 // If the opponent has called, this is the true verdict on that call, and a risk that it dares to
 // take. Otherwise there's no verdict.
@@ -107,7 +110,7 @@ pub fn Journal.is_opponents_turn(self) -> Bool {
 fn Journal.follows(self, earlier: Journal) -> Bool {
   move = @moves.last() else return false
   @setup == earlier.setup
-    and @take_backs == earlier.take_backs
+    and @take_backs() == earlier.take_backs()
     and @moves == earlier.moves + [move]
     and earlier.game().allows(move)
 }
@@ -149,8 +152,10 @@ pub fn Journal.move_on_to(edit self, next: Journal) {
   if next.follows(self) { self = next }
 }
 
+fn Journal.take_backs(self) -> List<TakeBack> { @taken_back else [] }
+
 pub fn Journal.has_taken_back(self, gardener: Gardener) -> Bool {
-  @take_backs.any(spent => spent.gardener == gardener)
+  @take_backs().any(spent => spent.gardener == gardener)
 }
 
 // Who made this move.
@@ -200,7 +205,7 @@ pub fn Journal.take_back(edit self, seen: Journal) -> Bool {
   claim result or self == old self
   claim if result and seen.allowed_take_back() is some(slip) {
     @moves == seen.moves[..slip.at]
-      and @take_backs == seen.take_backs + [slip]
+      and @take_backs() == seen.take_backs() + [slip]
       and @game().turn == slip.gardener
   }
 
@@ -208,13 +213,13 @@ pub fn Journal.take_back(edit self, seen: Journal) -> Bool {
   slip = @allowed_take_back() else return false
   moves = seen.moves[..slip.at]
   verdict = if moves.has(:call) { seen.verdict } else { none }
-  self = Journal { ..seen, moves, verdict, take_backs: seen.take_backs + [slip] }
+  self = Journal { ..seen, moves, verdict, taken_back: seen.take_backs() + [slip] }
   true
 }
 
 // The newest take-back, if nobody has moved since.
 pub fn Journal.just_taken_back(self) -> TakeBack? {
-  newest = try @take_backs.last()
+  newest = try @take_backs().last()
   if newest.at == @moves.size { newest } else { none }
 }
 
@@ -226,13 +231,13 @@ pub fn Journal.is_between_games(self) -> Bool {
 pub fn Journal.is_over(self) -> Bool { @setup.stage() != :first_game and @game().has_rained() }
 
 pub fn Journal.is_under_way(self) -> Bool {
-  has_begun = not @moves.is_empty() or not @take_backs.is_empty()
+  has_begun = not @moves.is_empty() or not @take_backs().is_empty()
   (@setup.stage() == :second_game or has_begun) and not @is_over()
 }
 
 // `seen` is the game that the player was looking at. Returns whether the new one was begun.
 pub fn start_over(edit saved: Journal, seen: Journal, setup: Setup) -> Bool {
-  spec is_untouched = old (saved.moves.is_empty() and saved.take_backs.is_empty())
+  spec is_untouched = old (saved.moves.is_empty() and saved.take_backs().is_empty())
 
   proved require setup.stage() != :second_game
 
@@ -269,14 +274,14 @@ pub fn start_second_game(edit saved: Journal, seen: Journal) -> Bool {
   claim if result {
     game = saved.game()
     saved.moves.is_empty()
-      and saved.take_backs.is_empty()
+      and saved.take_backs().is_empty()
       and game.garden == desert(seen.setup.desert_number)
       and game.turn != seen.setup.first
       and game.carried == seen.game().score()
   }
 
   if saved != seen or not saved.is_between_games() { return false }
-  Journal { setup, moves, verdict, take_backs: _ } = seen
+  Journal { setup, moves, verdict, taken_back: _ } = seen
   number = setup.in_match?.number else panic("only a match has two games")
   in_match = Match { number, first_game: FirstGame { moves, verdict } }
   saved = Journal { setup: Setup { ..setup, first: setup.first.rival(), in_match } }

@@ -25,7 +25,9 @@ test "a game that's played backward, so that each seed changes hands, blooms ali
 }
 
 test "a saved game loads, and is saved again in the same words" {
-  expect json.encode(json.decode<Journal>(called_by_jackrabbit)) == called_by_jackrabbit
+  bare = `{"setup":{"desert_number":1,"first":"marigold"},"moves":[]}`
+  text = each<Text>(called_by_jackrabbit, bare)
+  expect json.encode(json.decode<Journal>(text)) == text
 }
 
 fn loads_after(change: fn(edit SavedGame)) -> Bool {
@@ -151,7 +153,7 @@ test "a seed that answered the opponent's call goes alone, and one that prompted
   called = taken_back(answered)
   expect called.moves == answered.moves[..8] and called.verdict == answered.verdict
 
-  unanswered = Journal { ..called, take_backs: [] }
+  unanswered = Journal { ..called, taken_back: none }
   before = taken_back(unanswered)
   expect before.moves == answered.moves[..6] and before.verdict is none
   again = planted(before, poppy("F6")).after_opponent()
@@ -177,7 +179,7 @@ test "a move from a tab that missed a take-back is dropped, though its seeds are
 test "a save in which a gardener has taken back two seeds doesn't load" {
   fresh = Journal(Setup { desert_number: 1, opponent: none, first: :marigold })
   both = json.encode(taken_back(taken_back(planted(planted(fresh, poppy("A1")), poppy("A2")))))
-  expect json.try_decode<Journal>(both)?.take_backs.size == 2
+  expect json.try_decode<Journal>(both)?.taken_back?.size == 2
   expect json.try_decode<Journal>(both.replace("violet", "marigold")) is none
 }
 
