@@ -123,19 +123,22 @@ opponent made before the bonus, since the worst case that was saved with it is n
 ## The rules it keeps
 
 These are proved of the code in site/src/rules. The proofs trust Stet's libraries, and that memory
-doesn't run out.
+doesn't run out. They don't cover the browser's storage. If a save is lost, or an older release writes
+over it, a move or a result can go missing, and a spent take-back can come back. A save can be lost when
+storage is full or damaged, the browser is killed, or two tabs save at the same instant.
 
 - **The shower happens exactly once.** Until it rains there's always a seed to bury, and each one
   brings the rain one nearer. No move or take-back is accepted after it, and no move digs up a seed.
-  A game holds one call at most, made after the opening. That buries nothing, and leaves the rival
-  exactly two moves. An opponent always comes up with an allowed move, and never panics or hangs.
+  A game has one call at most, once 6 seeds are buried. A call buries nothing, and leaves the rival
+  exactly two moves. An opponent always comes up with an allowed move, and never crashes or hangs.
 - **A take-back restores the game.** Whether or not the opponent has answered, the seeds, pouches, turn,
   cloud, call and carried lead are just as they were before that seed, and the opponent answers the
   same seed in the same way. That the forecasts and the scales then show as they did is only tested.
-- **Nobody takes back more than one seed in a game.** No move leaves a game unless a take-back is spent,
-  none is ever given back, and a second game begins with none spent. A seed can be taken back just if
-  it's the newest move that a person made, its owner has their take-back, and it hasn't rained. So a
-  person's call stands, with every move before it.
+- **Nobody takes back more than one seed in a game.** Only a take-back removes a move. It stays spent
+  for that game, and a match's second game begins with none spent.
+- **A seed can be taken back** whenever it's the newest move that a person made, its owner still has
+  their take-back, and it hasn't rained, and at no other time. So a person's call stands, with every
+  move before it. That one friend's take-back doesn't use up the other's is only tested.
 - **The same seeds in the same plots of a desert give the same bloom,** whatever their order, whoever
   buried each and whoever called. Each drop scores as in the table above, for the plant's owner.
 - **A called game gives exactly 25 points, once, to the caller alone.** A cloud that bursts gives none.
@@ -147,12 +150,12 @@ doesn't run out.
   once the first has had its shower, on bare ground, and there's no third. The first is then kept as it
   ended. Its score is all that's carried, and the totals are the sums of the two scores. A game's own
   score and bloom depend only on its desert, its seeds and who called.
-- **A match changes the record once at most.** Its result adds one to the right count, unless its number
-  is already there, and no result is ever changed or dropped. A new match's number isn't in the record.
+- **A match changes the record once at most.** Each match gets a number that isn't in the record yet.
+  The first result under that number adds one to the right count, and is never changed or dropped.
 - **The result is the true one.** A finished match against an opponent is won, lost or tied by its
-  totals, even when it's left. An unfinished one is a loss on leaving just if you've buried a seed in
-  it, even one that you took back. Single games and a friend's matches have no result. That the page
-  records these is only tested.
+  totals, even when it's left. Leaving an unfinished one is a loss if you've buried a seed in it, even
+  one that you took back, and otherwise counts for nothing. Single games and a friend's matches have no
+  result. That the page records these is only tested.
 - **Plants never drink more whole drops from a plot than its soil holds.** The number of seeds decides
   the rain, which leaves just the drops given above. Whenever a plot's water is shared out, all who
   reach for it drink if it has a drop for each, and otherwise none.
@@ -166,8 +169,9 @@ doesn't run out.
   would lose. The Tortoise wins every game that it calls, or the match if it calls a second game.
 - **The Tortoise's seed leaves you a sure win only if all of its likely seeds would.** Which seeds are
   likely is only tested.
-- **An opponent's call stays with its test.** A game has a verdict just when the opponent has called.
-  It's the true one, and within that opponent's risk. A person's move is refused on the opponent's turn.
+- **An opponent's call stays with its test.** The test's findings, called its verdict, are kept with
+  every call that an opponent makes, and with no other. They're true, and within the risk that this
+  opponent takes. A person can't call or plant on the opponent's turn.
 
 These are claimed in site/src/app.stet, of every handler and task. They trust Stet's experimental
 model of a page.
@@ -204,8 +208,8 @@ These are only tested.
 - That a plant reaches just once a day for every plot that it may, that a day's water is shared out
   all at once, and that the bloom has all seven days' drops. That's compared with figures worked by
   hand, and with a second, plain version of the rules.
-- Which plots are neighbors, and the numbers of seeds in a pouch, in the opening and in a full cloud.
-  The claims take those from the code.
+- Which plots are neighbors, how many seeds a pouch has, and the 6 and 16 seeds at which calling opens
+  and the cloud bursts. The claims take those from the code.
 - That session.stet makes the checks above on a move, a take-back and a new game, numbers each match,
   and records it at its last seed or when it's left.
 - How well the opponents plant, and their guess at how planting on would end, with any carried lead.
