@@ -1,6 +1,6 @@
 // What the page tests do at the board.
 import json
-import test_tabs { BrowserTab, TestColor, css, open_blank_tab }
+import test_tabs { BrowserTab, TestColor, css, open_blank_tab, wait }
 import ./paint/layout { Point, center_of, seed_spot }
 import ./rules/garden { Gardener, Planting }
 import ./rules/helpers {
@@ -53,6 +53,22 @@ pub fn click_plot(tab: BrowserTab, name: Str) {
   point_at_plot(tab, name)
   tab.pointer_down()
   tab.pointer_up()
+}
+
+// Clicks the middle of the target, and then whatever is at that spot by the time of the next click.
+pub fn click_twice(tab: BrowserTab, target: Str, apart: Duration = 130ms) {
+  tab.hover(target)
+  for pause in [0s, apart] {
+    wait(pause)
+    tab.pointer_down()
+    tab.pointer_up()
+  }
+}
+
+pub fn hold_key(tab: BrowserTab, key: Str) {
+  tab.key_down(key)
+  for _ in 0..3 { tab.key_repeat(key) }
+  tab.key_up(key)
 }
 
 pub fn pick(tab: BrowserTab, title: Str) { tab.click(css(".tile b", text: title)) }
