@@ -65,6 +65,23 @@ pub fn click_twice(tab: BrowserTab, target: Str, apart: Duration = 130ms) {
   }
 }
 
+// The same with a finger, which may come down a little lower the second time.
+pub fn tap_twice(tab: BrowserTab, target: Str, apart: Duration = 130ms, slip: F64 = 0.0) {
+  tab.focus(target)
+  box = tab.bounding_box(target)
+  middle = Point { x: box.x + box.width / 2.0, y: box.y + box.height / 2.0 }
+  tap_window(tab, middle)
+  wait(apart)
+  tap_window(tab, middle.moved(0.0, slip))
+}
+
+pub fn tap_window(tab: BrowserTab, at: Point) {
+  top = css(if tab.count(css("dialog")) > 0 { "dialog" } else { "html" })
+  corner = tab.bounding_box(top)
+  tab.finger_down(top, at.x - corner.x, at.y - corner.y)
+  tab.finger_up()
+}
+
 pub fn hold_key(tab: BrowserTab, key: Str) {
   tab.key_down(key)
   for _ in 0..3 { tab.key_repeat(key) }

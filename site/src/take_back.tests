@@ -2,8 +2,8 @@ import test_tabs { BrowserTab, css, open_blank_tab, open_tab, wait }
 import ./paint/layout { center_of }
 import ./rules/helpers { all_but_one, buried, first_game, ironwood, lily, named, poppy }
 import ./steps {
-  bury, click_plot, close_race, ended_at, marker_on, on_screen, open_game, open_saved, poppy_rush,
-  text_of, the_six,
+  bury, click_plot, click_twice, tap_twice, close_race, ended_at, marker_on, on_screen, open_game,
+  open_saved, poppy_rush, text_of, the_six,
 }
 
 with test_tabs
@@ -199,6 +199,23 @@ test "holding the key down takes back one seed, and the keys still work once the
   tab.click("Take back")
   tab.press("2")
   expect text_of(tab, ".pouch [aria-pressed=true] b") == "Ghost lily"
+}
+
+test "a double click or a double tap takes back one seed, and a click a second later another" {
+  is_phone = each(false, true)
+  tab = open_game(poppy_rush(), is_phone: is_phone)
+  if is_phone { tap_twice(tab, "Take back") } else { click_twice(tab, "Take back") }
+  expect text_of(tab, ".news") == "Violet took back an ironwood at F5."
+  expect text_of(tab, ".headline") == "Violet’s turn" and tab.is_enabled("Take back")
+  wait(1s)
+  if is_phone { tab.tap("Take back") } else { tab.click("Take back") }
+  expect text_of(tab, ".news") == "Marigold took back a poppy at F4."
+}
+
+test "two presses of U take back two seeds, however quick" {
+  tab = open_game(poppy_rush())
+  for _ in 0..2 { tab.press("u") }
+  expect text_of(tab, ".news") == "Marigold took back a poppy at F4."
 }
 
 test "there's one take-back while nothing can be saved" {
