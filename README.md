@@ -16,6 +16,11 @@ It's written in Stet, whose pages are experimental. It has only been tried in Ch
 Pick a seed (or press 1, 2 or 3), and click a bare plot. On a touch screen, tap once to try a plot
 and again to bury. With the focus on the board, the arrow keys and Enter work too.
 
+**One gesture on a button does its job once, and never buries a seed.** A click or a tap that comes
+within half a second and 30 pixels of one on a button is part of the same gesture. It does nothing,
+whatever is under it by then, and nor does a third that follows it as closely. A click outside a dialog
+counts as one on a button. Holding Enter, Space or Escape counts as one press.
+
 | Seed | Each has | Points a drop | What it does |
 |-|-|-|-|
 | Poppy, shallow | 4 | 1 | Drinks at home on days 1 to 3, and from every neighbor on days 2 and 3. |

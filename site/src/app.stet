@@ -4,6 +4,7 @@ import ./board { Board }
 import ./caption { Caption }
 import ./days { Days }
 import ./forecast { Forecast, ForecastSwitch }
+import ./gestures
 import ./guide { Guide }
 import ./harvest { Harvest }
 import ./keys
@@ -54,6 +55,9 @@ view Page() {
   <main
     class="dark"
     class.second-game={session.stage == :second_game}
+    on.mount={gestures.stop_echoes()}
+    on.mousedown={gestures.press(event)}
+    on.mouseup={gestures.release(event)}
     on.keydown={keys.press(event)}
   >
     <header>

@@ -1,6 +1,7 @@
 // The canvas that the game is played on.
 import browser
 import ./forecast
+import ./gestures
 import ./hand
 import ./paint/brush { start_picture }
 import ./paint/layout { Point, name_size_on, plot_under }
@@ -41,13 +42,18 @@ fn plot_at_pointer(event: PointerEvent) -> Plot? {
 // A click buries only where the press began, so sliding off a plot calls it off.
 var pressed: Plot? = none
 
+// The rest of a double click on a button neither buries a seed nor tries one.
+var is_echo = false
+
 // A finger can't hover, so its first tap on a plot only shows what the seed would do there.
 fn press(event: PointerEvent) {
   plot = plot_at_pointer(event)
+  @is_echo = gestures.is_echo(event)
   @pressed = if event.touch and hand.cursor != plot { none } else { plot }
 }
 
 fn release(event: PointerEvent) {
+  if @is_echo { return }
   hand.hold_over(plot_at_pointer(event))
   if event.button == 0 and hand.cursor == @pressed { hand.bury() }
   @pressed = none
@@ -59,8 +65,9 @@ fn press_key(event: KeyEvent) {
     "ArrowRight" => hand.move_cursor(:right)
     "ArrowUp" => hand.move_cursor(:up)
     "ArrowDown" => hand.move_cursor(:down)
-    "Enter" | " " => hand.bury()
-    "Escape" => hand.hold_over(none)
+    // A key that's held may have gone down in a dialog, which then gave the focus back.
+    "Enter" | " " => if not event.repeat { hand.bury() }
+    "Escape" => if not event.repeat { hand.hold_over(none) }
     else => return
   }
 

@@ -2,8 +2,8 @@ import test_tabs { BrowserTab, css, wait }
 import ./paint/layout { center_of }
 import ./rules/helpers { all_but_one, buried, first_game, lily, named }
 import ./steps {
-  click_plot, click_twice, hold_key, on_screen, open_game, open_saved, poppy_rush, tap_twice,
-  text_of, the_six, won_by_35,
+  click_plot, click_twice, hold_key, on_screen, open_game, open_saved, point_at_plot, poppy_rush,
+  tap_twice, text_of, the_six, won_by_35,
 }
 
 with test_tabs
@@ -170,4 +170,60 @@ test "a double click outside a dialog, or a held Escape, closes it and does noth
 
   expect outline(tab) == "Marigold’s turn | bursts in 10 seeds"
   expect text_of(tab, ".caption").starts_with("D5 ")
+}
+
+test "a click is a new gesture once it's over half a second after the last, however many came before" {
+  tab = open_game(poppy_rush())
+  click_twice(tab, "Take back", apart: 490ms)
+  for (pause, cloud) in [(490ms, "bursts in 11 seeds"), (510ms, "bursts in 12 seeds")] {
+    wait(pause)
+    tab.pointer_down()
+    tab.pointer_up()
+    expect tab.is_visible(cloud)
+  }
+}
+
+test "straight after a double click, a key or a click on another plot is a new gesture" {
+  tab = open_game(the_six())
+  tab.click("Call the shower")
+  click_twice(tab, "Not yet")
+  tab.press_in("Take back", "enter")
+  expect text_of(tab, ".news") == "Violet took back a ghost lily at A6."
+
+  // The button was over D8.
+  click_plot(tab, "D7")
+  expect text_of(tab, ".news") == "Violet buried a poppy at D7."
+}
+
+test "a double click leaves no press waiting on the plot beneath it" {
+  tab = open_game(poppy_rush())
+  tab.click("Call the shower")
+  click_twice(tab, "Not yet")
+  wait(1s)
+  tab.hover(css("aside h3 progress"))
+  tab.pointer_down()
+  point_at_plot(tab, "D8")
+  tab.pointer_up()
+  expect text_of(tab, ".headline") == "Marigold’s turn"
+}
+
+test "a second click is no less an echo for being held, or for following one that was" {
+  tab = open_game(poppy_rush())
+  tab.click("Call the shower")
+  tab.hover("Not yet")
+  for _ in 0..2 {
+    tab.pointer_down()
+    wait(1s)
+    tab.pointer_up()
+    wait(250ms)
+  }
+
+  expect outline(tab) == "Marigold’s turn | bursts in 10 seeds"
+}
+
+test "a dialog that a double click has opened can be answered at once" {
+  tab = open_game(poppy_rush())
+  click_twice(tab, "Call the shower")
+  tab.click("Let it rain")
+  expect text_of(tab, ".headline") == "Violet’s last two seeds"
 }

@@ -28,6 +28,7 @@ test "friends each take back a seed of a game that was saved before there were t
   expect text_of(tab, ".pouch span") == "Poppy ×4 | Ghost lily ×3 | Ironwood ×1"
   expect tab.is_visible("bursts in 11 seeds") and tab.is_disabled("Calling opens in 1 seed")
   expect text_of(tab, ".forecast .points") == "41 : 0 | 45 : 24 | 45 : 50"
+  wait(1s)
   tab.click("Take back")
   expect_refused(tab)
   expect text_of(tab, ".news") == "Marigold took back a poppy at F4."
@@ -156,6 +157,7 @@ test "a tab that's behind takes nothing back, and shows the newer game" {
   expect other.stored(:local, "game") == newest and other.screen().contains("Another tab")
   expect ["D3", "A1", "D7"].map(name => marker_on(other, name)) == [:marigold, :violet, :marigold]
   expect marker_on(other, "C2") != :violet and other.is_visible("bursts in 13 seeds")
+  wait(1s)
   other.click("Take back")
   expect text_of(other, ".news") == "Marigold took back a poppy at D7."
 }
