@@ -1,7 +1,7 @@
 import test_tabs { BrowserTab, TestColor, css }
 import ./paint/layout { center_of, name_spot }
 import ./rules/helpers { ironwood, lily, named, poppy }
-import ./steps { click_plot, marker_on, on_screen, open_game, pick, point_at_plot, text_of }
+import ./steps { click_plot, marker_on, on_screen, open_game, pick, point_at_plot, tap_plot, text_of }
 
 with test_tabs
 
@@ -55,12 +55,6 @@ test "a right click, or a press that slides off its plot, buries nothing" {
   point_at_plot(tab, "D6")
   tab.pointer_up()
   expect text_of(tab, ".headline") == "Marigold’s turn"
-}
-
-fn tap_plot(tab: BrowserTab, name: Str) {
-  at = on_screen(tab, center_of(named(name)))
-  tab.finger_down(css("#board"), at.x, at.y)
-  tab.finger_up()
 }
 
 test "on a phone, the first tap on a plot tries the seed and the second buries it" {

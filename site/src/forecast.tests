@@ -1,4 +1,4 @@
-import test_tabs { BrowserTab, TestColor }
+import test_tabs { BrowserTab, TestColor, wait }
 import ./paint/layout { center_of, drop_spot }
 import ./rules/desert { desert }
 import ./rules/game { Game, Move }
@@ -6,7 +6,7 @@ import ./rules/helpers { all_but_one, ironwood, lily, named, poppy }
 import ./rules/plots { plot_name }
 import ./steps {
   Paint, caught_napping, click_plot, color_at, open_game, paint_at, pick, point_at_plot, poppy_rush,
-  text_of,
+  tap_plot, text_of,
 }
 
 with test_tabs
@@ -104,6 +104,32 @@ test "on every turn, the rains on offer are those that can fall on the seeds tha
     expect_rains_of(game, tab)
     click_plot(tab, plot_name(planting.plot))
   }
+}
+
+test "by touch, the thirteenth seed leaves a soaking on offer until another is tried" {
+  tab = open_game(all_but_one()[..12], is_phone: true)
+  tap_plot(tab, "A5")
+  for name in ["A5", "A5", "B5"] {
+    tap_plot(tab, name)
+    expect text_of(tab, ".forecast .tile:enabled")
+      == "Soaking 82 : 81 if called soon | Downpour 107 : 94 if nobody calls"
+    expect text_of(tab, ".forecast [aria-pressed=true] b") == "Soaking"
+    expect text_of(tab, ".caption").contains("after a soaking.")
+  }
+
+  tap_plot(tab, "G1")
+  expect text_of(tab, ".forecast .tile:enabled") == "Downpour 107 : 103 called or not"
+}
+
+test "by touch, the opponent's ninth seed leaves on offer the sprinkle of your sure win" {
+  tab = open_game(caught_napping(), opponent: :tortoise, first: :violet, is_phone: true)
+  tab.press("2")
+  for _ in 0..2 { tap_plot(tab, "A3") }
+  wait(2s)
+  expect text_of(tab, ".news") == "Tortoise buried a poppy at B4."
+  expect text_of(tab, ".points") == "41 : 7 | 45 : 36 | 45 : 87"
+  expect text_of(tab, ".forecast [aria-pressed=true] b") == "Sprinkle"
+  expect text_of(tab, ".pan").contains("Call: a sure win By 13 at worst")
 }
 
 test "once the shower is called, the board shows only the rain that's coming" {

@@ -55,6 +55,12 @@ pub fn click_plot(tab: BrowserTab, name: Str) {
   tab.pointer_up()
 }
 
+pub fn tap_plot(tab: BrowserTab, name: Str) {
+  at = on_screen(tab, center_of(named(name)))
+  tab.finger_down(css("#board"), at.x, at.y)
+  tab.finger_up()
+}
+
 // Clicks the middle of the target, and then whatever is at that spot by the time of the next click.
 pub fn click_twice(tab: BrowserTab, target: Str, apart: Duration = 130ms) {
   tab.hover(target)
@@ -75,7 +81,7 @@ pub fn tap_twice(tab: BrowserTab, target: Str, apart: Duration = 130ms, slip: F6
   tap_window(tab, middle.moved(0.0, slip))
 }
 
-pub fn tap_window(tab: BrowserTab, at: Point) {
+fn tap_window(tab: BrowserTab, at: Point) {
   top = css(if tab.count(css("dialog")) > 0 { "dialog" } else { "html" })
   corner = tab.bounding_box(top)
   tab.finger_down(top, at.x - corner.x, at.y - corner.y)
