@@ -1,4 +1,4 @@
-import test_tabs { BrowserTab, TestColor, wait }
+import test_tabs { BrowserTab, TestColor, css, wait }
 import ./paint/layout { center_of, drop_spot }
 import ./rules/desert { desert }
 import ./rules/game { Game, Move }
@@ -104,6 +104,45 @@ test "on every turn, the rains on offer are those that can fall on the seeds tha
     expect_rains_of(game, tab)
     click_plot(tab, plot_name(planting.plot))
   }
+}
+
+test "by touch, on every turn, a seed counts toward the cloud only where it could be buried" {
+  set_time_limit(120s)
+  calls_at = each(9, 13, 16)
+  tab = open_game([], is_phone: true)
+  var game = Game(desert(1), :marigold)
+  for planting in all_but_one() {
+    if game.buried == calls_at {
+      tab.tap("Call the shower")
+      tab.tap("Let it rain")
+      wait(1s)
+      game.play(:call)
+    }
+
+    // B5 is a rock, and E4 has the first seed.
+    for name in if game.buried == 0 { ["B5"][..] } else { ["B5", "E4"][..] } {
+      tap_plot(tab, name)
+      expect_rains_of(game, tab)
+    }
+
+    pick(tab, planting.seed.title)
+    game.play(:plant(planting))
+
+    // The first tap tries the seed and the second buries it, which leaves the next turn's forecast.
+    tap_plot(tab, plot_name(planting.plot))
+    expect_rains_of(game, tab)
+    tap_plot(tab, plot_name(planting.plot))
+    if game.has_rained() { break }
+    expect_rains_of(game, tab)
+  }
+}
+
+test "after a tap, the mouse and the arrow keys still count a seed that's over a rock" {
+  tab = open_game(all_but_one()[..13])
+  tap_plot(tab, "B4")
+  if each(true, false) { point_at_plot(tab, "B5") } else { tab.press_in(css("#board"), "right") }
+  expect text_of(tab, ".caption").starts_with("B5 is rock")
+  expect text_of(tab, ".forecast :enabled b") == "Downpour"
 }
 
 test "by touch, the thirteenth seed leaves a soaking on offer until another is tried" {
