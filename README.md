@@ -37,7 +37,8 @@ worst case, with the bonus). They say when a call is a sure win, and otherwise h
 win or tie. The Forecasts switch hides both.
 
 A seed that's held over the board counts toward the cloud, so it's never forecast in a rain that it
-would rule out.
+would rule out. By touch, it counts only while it's being tried in a plot where it could be buried.
+Otherwise the tiles and drops are those of the seeds already buried.
 
 - A plot takes one seed, since seeds go in bare plots. The layers are the depths of the three kinds.
 - The cloud swells with the number of seeds. Sand gets 1 drop at first, 2 from 12 seeds and 4 from 16.

@@ -54,7 +54,7 @@ fn press(event: PointerEvent) {
 
 fn release(event: PointerEvent) {
   if @is_echo { return }
-  hand.hold_over(plot_at_pointer(event))
+  hand.hold_over(plot_at_pointer(event), is_by_touch: event.touch)
   if event.button == 0 and hand.cursor == @pressed { hand.bury() }
   @pressed = none
 }

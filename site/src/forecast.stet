@@ -12,9 +12,8 @@ pub live is_on = @setting.value
 
 var picked: Rain? = none
 
-// A seed that's held over the board swells the cloud too. It counts even over a rock or another
-// seed, so that the drops don't flicker as it passes them.
-live soonest = soonest_after(if session.can_play and hand.cursor is not none { 1 } else { 0 })
+// A seed that's held over the board swells the cloud too.
+live soonest = soonest_after(if hand.is_over_board { 1 } else { 0 })
 
 // The rain that has been called, or else the one that a call would bring after this many seeds.
 fn soonest_after(seeds: Int) -> Rain {

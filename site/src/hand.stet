@@ -6,6 +6,7 @@ import ./session
 
 var picked = Seed.poppy
 pub var cursor: Plot? = none
+var is_by_touch = false
 
 task start_afresh_in_new_game {
   restart on session.setup
@@ -24,6 +25,14 @@ pub live seed = if left(@picked) > 0 {
 // What a click would bury, if it would bury anything.
 pub live trial = allowed_planting()
 
+// A mouse or an arrow key holds the seed even over a rock or another seed, so that the forecast
+// doesn't flicker as it passes them. A finger has gone after its tap, and leaves only a trial.
+pub live is_over_board = if @is_by_touch {
+  @trial is not none
+} else {
+  session.can_play and @cursor is not none
+}
+
 fn allowed_planting() -> Planting? {
   planting = Planting { seed: @seed, plot: try @cursor }
   if session.can_play and session.current.allows(:plant(planting)) { planting } else { none }
@@ -35,11 +44,14 @@ pub fn pick(kind: Seed) {
   if left(kind) > 0 { @picked = kind }
 }
 
-pub fn hold_over(plot: Plot?) { @cursor = plot }
+pub fn hold_over(plot: Plot?, is_by_touch: Bool = false) {
+  @cursor = plot
+  @is_by_touch = is_by_touch
+}
 
 // The first press of an arrow key starts from the middle of the board.
 pub fn move_cursor(direction: Direction) {
-  @cursor = @cursor.map(plot => step(plot, direction)) else (plot_count / 2)
+  hold_over(@cursor.map(plot => step(plot, direction)) else (plot_count / 2))
 }
 
 pub fn bury() {
