@@ -1,9 +1,9 @@
-import test_tabs { BrowserTab, css, wait }
+import test_tabs { BrowserTab, becomes_true, css, wait }
 import ./paint/layout { Point, center_of, flower_spot }
-import ./rules/helpers { all_but_one, ironwood, lily, named, poppy }
+import ./rules/helpers { all_but_one, called, first_game, ironwood, lily, named, poppy }
 import ./steps {
-  Paint, click_plot, color_at, open_game, paint_at, point_at_plot, poppy_rush, start_shower,
-  text_of,
+  Paint, click_plot, color_at, open_game, open_saved, paint_at, point_at_plot, poppy_rush,
+  start_shower, text_of, the_six,
 }
 
 with test_tabs
@@ -29,6 +29,17 @@ test "the storm comes, and then the days pass by themselves" {
   tab.click("Play the days")
   wait(12s)
   expect text_of(tab, ".headline") == "Marigold wins by 35"
+}
+
+test "a bloom that's paused as day 7 begins shows the result, and offers the next game" {
+  set_time_limit(120s)
+  tab = open_saved(first_game(none, :marigold, called(the_six(), [ironwood("C7")])))
+  tab.press("3")
+  click_plot(tab, "C8")
+  expect becomes_true(20s, () => tab.is_visible("Day 7 of 7"))
+  tab.click("Pause")
+  expect text_of(tab, ".headline") == "Marigold wins by 35"
+  expect text_of(tab, ".scoreboard dd") == "64 | 29" and tab.is_visible("Play the second game")
 }
 
 test "a shower that's called from the foot of a phone's page is seen" {
