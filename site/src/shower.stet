@@ -19,6 +19,9 @@ pub var is_settled = session.current.has_rained()
 pub live day = @time.ceil().to_int_clamped(0, day_count)
 pub live sips_so_far = @sips.filter(sip => sip.day <= @day)
 
+// However the bloom came to a stop on its last day, it has ended.
+tested claim if @day == day_count and not @is_playing { @time == last_day and @is_settled }
+
 task get_ready_for_next_game {
   run while not @is_on
 

@@ -42,6 +42,33 @@ test "a bloom that's paused as day 7 begins shows the result, and offers the nex
   expect text_of(tab, ".scoreboard dd") == "64 | 29" and tab.is_visible("Play the second game")
 }
 
+test "wherever a bloom or its replay is paused, it shows that day, or on day 7 the whole ending" {
+  set_time_limit(120s)
+  tab = start_shower()
+  (is_still, stretch) = each((false, 1500ms), (true, 2100ms))
+  tab.set_reduced_motion(is_still)
+  var endings = List<Text>(), days = Set<Text>()
+  for _ in 0..40 {
+    wait(stretch)
+    if tab.is_visible("Pause") { tab.press_in("Pause", "enter") }
+    shown = tab.value("Day")
+    _ = days.add(shown)
+    if shown == "7" {
+      endings.push(tab.screen())
+      if endings.size == 2 { break }
+    } else if shown != "0" {
+      expect text_of(tab, ".headline") == "Day {shown}"
+      expect tab.is_visible("Play again in a new desert") == not endings.is_empty()
+    }
+
+    tab.press_in("Play the days", "enter")
+  }
+
+  tab.press_in("Play the days", "enter")
+  wait(15s)
+  expect days.size == 8 and endings == [tab.screen(), tab.screen()]
+}
+
 test "a shower that's called from the foot of a phone's page is seen" {
   tab = open_game(poppy_rush(), opponent: :jackrabbit, is_phone: true)
   tab.resize(320, 500)
