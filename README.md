@@ -36,6 +36,8 @@ include the bonus from then on. Its scales weigh planting on (a guess) against c
 worst case, with the bonus). They say when a call is a sure win, and otherwise how many replies would
 win or tie. The Forecasts switch hides both.
 
+The bloom can be paused and replayed. A pause on day 7 shows the ending, as if it had played out.
+
 A seed that's held over the board counts toward the cloud, so it's never forecast in a rain that it
 would rule out. By touch, it counts only while it's being tried in a plot where it could be buried.
 Otherwise the tiles and drops are those of the seeds already buried.

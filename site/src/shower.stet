@@ -66,8 +66,10 @@ pub fn show_day(chosen: Int) {
   if chosen == day_count { @is_settled = true }
 }
 
-// From the end, this starts again at day 1. The rain itself is never shown twice.
+// A pause on the last day ends the bloom. From the end, this starts again at day 1. The rain itself
+// is never shown twice.
 pub fn play_or_pause() {
+  if @is_playing and @day == day_count { return show_day(day_count) }
   if @time == last_day { @time = 0.0 }
   @is_playing = not @is_playing
 }
