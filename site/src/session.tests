@@ -376,3 +376,32 @@ test "a record that can't be read starts again, and you're told" {
   expect against_tortoise(tab) == "0 won, 1 lost, 0 tied"
   expect tab.stored(:local, "record.unread") == "torn"
 }
+
+const record_notice = "Your record couldn’t be read, so it starts again."
+
+fn notices_in(tab: BrowserTab, place: Str) -> Int {
+  tab.count(css("{place} p", text: record_notice))
+}
+
+test "a record that's cut short on a match's last screen brings a notice, until a second match" {
+  set_time_limit(120s)
+  tab = open_saved(ended_at("A4", :tortoise).then(buried(all_but_one() + [poppy("F3")])))
+  expect text_of(tab, ".totals td").starts_with("Game 1 | 106 | 116 | Game 2 | 107 | 121")
+  sound = tab.stored(:local, "record") else panic("the match was recorded")
+  tab.store(:local, "record", sound.first_bytes(sound.size - 3), is_heard: false)
+  for _ in 0..2 {
+    tab.reload()
+    expect text_of(tab, ".record") == "Your matches against the Tortoise: 0 won, 1 lost, 0 tied."
+    expect notices_in(tab, "aside") == 1 and against_tortoise(tab) == "0 won, 1 lost, 0 tied"
+    tab.click("New game")
+    expect notices_in(tab, "dialog") == 1
+  }
+
+  tab.click("Start")
+  wait(2s)
+  for name in ["D4", "D5", "A1"] { click_plot(tab, name) }
+  leave(tab)
+  expect against_tortoise(tab) == "0 won, 2 lost, 0 tied"
+  tab.click("New game")
+  expect notices_in(tab, "dialog") == 0
+}
