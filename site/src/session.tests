@@ -235,6 +235,11 @@ fn one_seed_from_losing() -> BrowserTab {
   tab
 }
 
+fn finish(tab: BrowserTab) {
+  click_plot(tab, "D8")
+  tab.type("Day", "7")
+}
+
 fn leave(tab: BrowserTab) {
   tab.click("New game")
   tab.click("Start")
@@ -404,4 +409,48 @@ test "a record that's cut short on a match's last screen brings a notice, until 
   expect against_tortoise(tab) == "0 won, 2 lost, 0 tied"
   tab.click("New game")
   expect notices_in(tab, "dialog") == 0
+}
+
+// When the saved record is replaced, and how the tab learns of it.
+type Timing = before_last_seed | before_leaving | on_last_screen
+type Learning = at_once | by_reloading | by_saving
+
+test "however a record comes to start again, the page says so until its second match, and only then" {
+  set_time_limit(5m)
+  timing = each(Timing.all)
+  (text, notices, learning) = each<(Text?, Int, Learning)>(
+    ("torn", 1, :at_once),
+    ("", 1, :by_reloading),
+    (`{"results":[[7,["hare","won"]]]}`, 1, :by_saving),
+    (`{"results":[]}`, 0, :by_saving),
+    (none, 0, :by_reloading),
+  )
+  tab = one_seed_from_losing()
+  if timing == :on_last_screen { finish(tab) }
+  tab.store(:local, "record", text, is_heard: learning == :at_once)
+  if learning == :by_reloading { tab.reload() }
+  match timing {
+    :before_last_seed => {
+      finish(tab)
+      expect notices_in(tab, "aside") == notices
+      leave(tab)
+    }
+    :before_leaving => leave(tab)
+    :on_last_screen => {
+      expect learning == :by_saving or notices_in(tab, "aside") == notices
+      tab.click("New match in a new desert")
+    }
+  }
+
+  // Here the record hasn't been shown since it started again, and won't be before a second match.
+  is_untold = notices == 1 and learning == :by_saving and timing != :before_last_seed
+  expect tab.screen().contains(record_notice) == is_untold
+  tab.reload()
+  wait(2s)
+  for name in ["D4", "D5", "A1"] { click_plot(tab, name) }
+  for (counts, expected) in [("0 won, 1 lost, 0 tied", notices), ("0 won, 2 lost, 0 tied", 0)] {
+    tab.click("New game")
+    expect tab.texts(css(".rivals .record"))[2] == counts and notices_in(tab, "dialog") == expected
+    tab.click("Start")
+  }
 }
