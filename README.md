@@ -121,8 +121,12 @@ save of the game forgets those that were spent.
 
 A match goes on after a reload at any point, and both of its games are checked as it's loaded. One that
 can't be read is set aside and counts for nothing. The record is saved apart from it, and survives. A
-game that was saved before there were matches opens as a single game. If the record itself can't be
-read, it starts again, and New game says so.
+game that was saved before there were matches opens as a single game.
+
+If the record itself can't be read, it starts again. The page says so wherever the record is shown, in
+New game and at a match's end, until the new record has a second match. That's saved with the record, so
+it outlasts a reload, though an older release's save drops it. A tab that only finds out as it starts a
+game says so at once. A record that's sound, or was never saved, brings no notice.
 
 No old scoring is kept, so a game from before the bonus goes on, or is shown, with it. One whose
 opponent's call no longer passes its test is set aside, and the page says so. That's any call that an

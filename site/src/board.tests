@@ -1,7 +1,9 @@
 import test_tabs { BrowserTab, TestColor, css }
 import ./paint/layout { center_of, name_spot }
 import ./rules/helpers { ironwood, lily, named, poppy }
-import ./steps { click_plot, marker_on, on_screen, open_game, pick, point_at_plot, tap_plot, text_of }
+import ./steps {
+  click_plot, marker_on, on_screen, open_game, pick, point_at_plot, tap_plot, text_of,
+}
 
 with test_tabs
 

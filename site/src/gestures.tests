@@ -126,20 +126,20 @@ fn expect_one_job(button: Button, width: Int, height: Int, gesture: fn(BrowserTa
 }
 
 test "a double click on any button does its job once, and nothing else" {
-  set_time_limit(5m)
+  set_time_limit(120s)
   button = each(Button.all)
   (width, height, apart) = each((1366, 800, 250ms), (1920, 1080, 60ms))
   expect_one_job(button, width, height, tab => click_twice(tab, button.label, apart: apart))
 }
 
 test "a double tap on any button does its job once, and nothing else" {
-  set_time_limit(5m)
+  set_time_limit(120s)
   button = each(Button.all)
   expect_one_job(button, 390, 800, tab => tap_twice(tab, button.label, apart: 250ms, slip: 12.0))
 }
 
 test "a key that's held on any button does its job once, and nothing else" {
-  set_time_limit(5m)
+  set_time_limit(120s)
   (button, key) = (each(Button.all), each("enter", "space"))
   expect_one_job(button, 1366, 800, tab => {
     tab.focus(button.label)

@@ -2,7 +2,7 @@
 import widgets/dialog
 import ./rules/opponent { Opponent }
 import ./session
-import ./standing { record_against }
+import ./standing { RecordNotice, record_against }
 
 table manner_of(rival: Opponent) -> Str {
   :jackrabbit => "Easy. Plants in a hurry, and loves to gamble on an early call."
@@ -40,9 +40,7 @@ pub view NewGame(on.close) {
           on.click={@rival = none}
         />
       </div>
-      if session.is_record_unreadable {
-        <p class="muted">"Your record couldn’t be read, so it starts again."</p>
-      }
+      <RecordNotice/>
       <div class="segmented" role="group" aria-label="How many games">
         <button type="button" aria-pressed={not @is_match} on.click={@is_match = false}>
           "One game"

@@ -10,6 +10,8 @@ import ./rules/opponent { Opponent }
 import ./rules/record { Record, Result, final_result, result_on_leaving }
 import ./rules/replies { Verdict }
 
+pub const record_notice = "Your record couldn’t be read, so it starts again."
+
 const first_visit = Setup { desert_number: 1, opponent: :jackrabbit, first: :marigold }
 
 // The player gets this long to see their own seed land, and the opponent thinks meanwhile.
@@ -26,8 +28,12 @@ pub live current = @saved.value.game()
 pub live is_unreadable = @saved.is_unreadable
 pub live is_under_way = @saved.value.is_under_way()
 pub live is_lost_by_leaving = record.is_lost_by_leaving(@saved.value)
-pub live results = @saved_record.value
-pub live is_record_unreadable = @saved_record.is_unreadable
+
+pub live results = if @saved_record.is_unreadable {
+  @saved_record.value.replacing_unreadable()
+} else {
+  @saved_record.value
+}
 
 // The gardener whose pouch and chances the page shows.
 pub live player: Gardener = if @setup.opponent is none { @current.turn } else { :marigold }
@@ -49,8 +55,14 @@ pub fn name_of(gardener: Gardener) -> Text {
 }
 
 pub fn start(rival: Opponent?, first: Gardener, is_match: Bool) {
+  was_told = @results.has_just_started_again()
+
   // A match needs a number that no other tab has recorded.
   @saved_record.read_again()
+
+  // The record might not be shown again before its second match.
+  if @results.has_just_started_again() and not was_told { toasts.show(record_notice) }
+
   (seen, known) = (@saved.value, @saved_record.value)
   fresh = Setup { desert_number: Random.below(1_000_000), opponent: rival, first }
   left = @saved.change(newest => {
@@ -90,7 +102,15 @@ fn save(next: Journal) {
 }
 
 fn add_to_record(ending: Result?) {
-  if ending is some(found) { @saved_record.change(newest => newest.add(found)) }
+  found = ending else return
+
+  // Saving makes an unreadable record readable, so the new one has to remember that it wasn't.
+  @saved_record.read_again()
+  was_unreadable = @saved_record.is_unreadable
+  @saved_record.change(newest => {
+    if was_unreadable { newest = newest.replacing_unreadable() }
+    newest.add(found)
+  })
 }
 
 // The last seed may have been saved without the record, if the browser's storage was full.

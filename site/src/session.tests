@@ -343,6 +343,21 @@ test "the record is kept up while nothing can be saved" {
   expect against_tortoise(tab) == "0 won, 1 lost, 0 tied"
 }
 
+test "an unreadable record starts again, with its notice, while nothing can be saved" {
+  tab = one_seed_from_losing()
+  tab.store(:local, "record", "torn")
+  tab.set_storage_full(true)
+  finish(tab)
+  expect notices_in(tab, "aside") == 1
+  tab.click("New match in a new desert")
+  for name in ["D4", "D5", "A1"] { click_plot(tab, name) }
+  for (counts, expected) in [("0 won, 1 lost, 0 tied", 1), ("0 won, 2 lost, 0 tied", 0)] {
+    tab.click("New game")
+    expect tab.texts(css(".rivals .record"))[2] == counts and notices_in(tab, "dialog") == expected
+    tab.click("Start")
+  }
+}
+
 test "a match that can't be read is set aside, and the record stays as it was" {
   tab = one_seed_from_losing()
   sound = tab.stored(:local, "game") else panic("the match was saved")
@@ -382,11 +397,9 @@ test "a record that can't be read starts again, and you're told" {
   expect tab.stored(:local, "record.unread") == "torn"
 }
 
-const record_notice = "Your record couldn’t be read, so it starts again."
+const notice = "Your record couldn’t be read, so it starts again."
 
-fn notices_in(tab: BrowserTab, place: Str) -> Int {
-  tab.count(css("{place} p", text: record_notice))
-}
+fn notices_in(tab: BrowserTab, place: Str) -> Int { tab.count(css("{place} p", text: notice)) }
 
 test "a record that's cut short on a match's last screen brings a notice, until a second match" {
   set_time_limit(120s)
@@ -416,7 +429,7 @@ type Timing = before_last_seed | before_leaving | on_last_screen
 type Learning = at_once | by_reloading | by_saving
 
 test "however a record comes to start again, the page says so until its second match, and only then" {
-  set_time_limit(5m)
+  set_time_limit(120s)
   timing = each(Timing.all)
   (text, notices, learning) = each<(Text?, Int, Learning)>(
     ("torn", 1, :at_once),
@@ -444,7 +457,7 @@ test "however a record comes to start again, the page says so until its second m
 
   // Here the record hasn't been shown since it started again, and won't be before a second match.
   is_untold = notices == 1 and learning == :by_saving and timing != :before_last_seed
-  expect tab.screen().contains(record_notice) == is_untold
+  expect tab.screen().contains(notice) == is_untold
   tab.reload()
   wait(2s)
   for name in ["D4", "D5", "A1"] { click_plot(tab, name) }

@@ -60,7 +60,13 @@ pub view Totals() {
   <data_table.Table class="totals" table={@table} label="The match’s scores" cards={false}/>
   if session.setup.opponent is some(rival) {
     <p class="record">"Your matches against the {rival.title}: {record_against(rival)}."</p>
+    <RecordNotice/>
   }
+}
+
+// This goes wherever the record is shown.
+pub view RecordNotice() {
+  if session.results.has_just_started_again() { <p class="muted">{session.record_notice}</p> }
 }
 
 pub fn record_against(rival: Opponent) -> Text {

@@ -82,15 +82,29 @@ spec fn Result.is_of(self, journal: Journal) -> Bool {
 
 // It's saved apart from the match, so that it outlives one that can't be read. Each result is
 // kept under its match's number, which is what stops a match from counting twice.
-pub type Record { results: Map<Int, (Opponent, Outcome)> = Map() }
+pub type Record {
+  results: Map<Int, (Opponent, Outcome)> = Map(),
+  replaces_unreadable: Bool = false,
+}
   // No result is ever changed or dropped.
   claim every method {
     every number, known in old @results { @results.get(number) == known }
   }
+  // Nor is it forgotten that an earlier record was lost.
+  claim every method {
+    if old @replaces_unreadable { @replaces_unreadable }
+  }
 
-pub Record is Json
+pub Record is Json { omits_defaults = true }
 
 pub fn Record.new() -> Record { Record {} }
+
+pub fn Record.replacing_unreadable(take self) -> Record {
+  Record { ..self, replaces_unreadable: true }
+}
+
+// The page says that the record has started again until it has a second match.
+pub fn Record.has_just_started_again(self) -> Bool { @replaces_unreadable and @results.size < 2 }
 
 pub fn Record.add(edit self, ending: Result) {
   spec is_new = not (old @results).has(ending.number)

@@ -86,3 +86,10 @@ test "a new match's number isn't in the record, and isn't that of the match that
 
   expect record.number_after(left) == 5
 }
+
+test "a record is saved as it always was, unless it replaces one that couldn't be read" {
+  saved = `{"results":[[7,["coyote","won"]]]}`
+  sound = json.decode<Record>(saved)
+  expect json.encode(sound) == saved and not sound.has_just_started_again()
+  expect json.decode<Record>(json.encode(sound.replacing_unreadable())).has_just_started_again()
+}
