@@ -100,6 +100,9 @@ the test machine its move usually takes under a second. It's slowest when it has
 does in a second game in which it's far behind. The slowest of 38 such positions took 2.0 seconds, and
 an earlier timing of a made-up single game took 2.6. It wasn't timed on a phone.
 
+An opponent thinks in a script that's fetched when it's first needed. A stalled connection can leave it
+thinking, with no notice, for as long as that request goes unanswered.
+
 **Of 360 single games between the opponents, 224 (62%) ended in a call, and the caller won 93 of those
 (42%)** and tied 7. Before the bonus there were 97 calls, and the caller won 8. The games are `duel` in
 site/src/rules/opponent.tests, for each of the nine pairings in deserts 0 to 39.
@@ -117,7 +120,8 @@ Two Tortoises never called in their 40 games. In all, the second to plant won 21
 The game is saved in the browser after each move or take-back. A browser that's killed may lose the
 last minute's. A game that was saved before there were take-backs opens with none spent. A release
 from before them doesn't know of any, so if it's still open in a tab, or is rolled back to, its next
-save of the game forgets those that were spent.
+save of the game forgets those that were spent. In the same way, a release from before matches can
+turn a match into a single game, which is then never recorded.
 
 A match goes on after a reload at any point, and both of its games are checked as it's loaded. One that
 can't be read is set aside and counts for nothing. The record is saved apart from it, and survives. A
@@ -224,6 +228,9 @@ These are only tested.
   and the cloud bursts. The claims take those from the code.
 - That session.stet makes the checks above on a move, a take-back and a new game, numbers each match,
   and records it at its last seed or when it's left.
+- That one gesture on a button does its job once and buries nothing, that a touch screen offers the rain
+  that a call would bring, that a bloom paused on day 7 has ended, and that the page says when the
+  record has started again. Touch was only tried in Chromium's emulation of it.
 - How well the opponents plant, and their guess at how planting on would end, with any carried lead.
 - That the Coyote and the Tortoise answer your call with the best pair, as the scales say they will.
 - The rest of the page: its input, that the opponent is asked to move, the figures and colors that it
@@ -234,7 +241,8 @@ These are only tested.
 
 - site/src/rules has the game, the bloom, the opponents and the record, with no vars or views.
 - site/src/paint draws on the canvas, from plain values.
-- site/src has the page's state and views. Start at app.stet and session.stet.
+- site/src has the page's state and views. Start at app.stet and session.stet. gestures.stet drops the
+  rest of a double click for every button, and Stet itself keeps a held Enter from clicking one again.
 
 A saved verdict is checked by today's rules. So a change to the bloom or the scoring can set aside
 saved games in which an opponent has called, and `stet check` stops to ask about that. A match keeps
