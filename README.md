@@ -251,4 +251,5 @@ its first game's moves and not its score, so such a change would also change the
 It uses Stet's look, icons, dialog, toasts, shortcuts and data table. It leaves out tooltips, which
 attach to elements, since a plot is only paint on a canvas. The line under the board does that job.
 It also leaves out tabs. New game's choice of one game or a match has no panels, so it's the look's
-segmented buttons.
+segmented buttons. And it leaves out extra/gestures, which finds a double tap on one element once the
+second tap is over. Here the second has to be known as it begins, on whatever is under it.
