@@ -1,6 +1,7 @@
 // Makes one press of a double click or a double tap on a button. The first click often changes
 // what's under the pointer, so the second, its echo, could land on anything. That's why it's
-// stopped for the whole page here, and not by each button.
+// stopped for the whole page here, and not by each button. Stet's own guard isn't enough, since it
+// lets through a second press on the same button, and one on the board.
 import browser
 
 const double_click_ms = 500.0
