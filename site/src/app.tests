@@ -1,8 +1,7 @@
 import test_tabs { css, open_tab, wait }
 import ./rules/helpers { buried }
-import ./steps {
-  click_plot, close_race, ended_at, open_game, open_saved, poppy_rush, text_of, won_by_16,
-}
+import ./rules/positions { close_race, ended_at, poppy_rush, won_by_16 }
+import ./steps { click_plot, open_game, open_saved, text_of }
 
 with test_tabs
 

@@ -2,11 +2,11 @@ import test_tabs { BrowserTab, TestColor, css, wait }
 import ./paint/layout { center_of, drop_spot }
 import ./rules/desert { desert }
 import ./rules/game { Game, Move }
-import ./rules/helpers { all_but_one, ironwood, lily, named, poppy }
+import ./rules/helpers { ironwood, lily, named, poppy }
 import ./rules/plots { plot_name }
+import ./rules/positions { all_but_one, caught_napping, poppy_rush }
 import ./steps {
-  Paint, caught_napping, click_plot, color_at, open_game, paint_at, pick, point_at_plot, poppy_rush,
-  tap_plot, text_of,
+  Paint, click_plot, color_at, open_game, paint_at, pick, point_at_plot, tap_plot, text_of,
 }
 
 with test_tabs

@@ -1,9 +1,10 @@
 import test_tabs { BrowserTab, css, wait }
 import ./paint/layout { center_of }
-import ./rules/helpers { all_but_one, buried, first_game, lily, named }
+import ./rules/helpers { buried, first_game, lily, named }
+import ./rules/positions { all_but_one, poppy_rush, the_six, won_by_35 }
 import ./steps {
-  click_plot, click_twice, hold_key, on_screen, open_game, open_saved, point_at_plot, poppy_rush,
-  tap_twice, text_of, the_six, won_by_35,
+  click_plot, click_twice, hold_key, on_screen, open_game, open_saved, point_at_plot, tap_twice,
+  text_of,
 }
 
 with test_tabs

@@ -1,6 +1,7 @@
 import test_tabs { wait }
-import ./rules/helpers { all_but_one, called_by_jackrabbit, poppy }
-import ./steps { click_plot, close_race, open_game, pick, start_shower, text_of }
+import ./rules/helpers { poppy }
+import ./rules/positions { all_but_one, burst, called_by_jackrabbit, close_race }
+import ./steps { click_plot, open_game, pick, start_shower, text_of }
 
 with test_tabs
 

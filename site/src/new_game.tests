@@ -1,6 +1,7 @@
 import test_tabs { css, wait }
 import ./rules/plots { plot_count, plot_name }
-import ./steps { click_plot, open_game, pick, poppy_rush, start_shower, text_of }
+import ./rules/positions { poppy_rush }
+import ./steps { click_plot, open_game, pick, start_shower, text_of }
 
 with test_tabs
 

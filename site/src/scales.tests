@@ -1,10 +1,9 @@
 import test_tabs { css, wait }
-import ./rules/helpers { SavedGame, all_but_one, buried, ironwood, lily, poppy }
+import ./rules/helpers { SavedGame, buried, ironwood, lily, poppy }
 import ./rules/journal { Setup }
 import ./rules/opponent { Opponent }
-import ./steps {
-  click_plot, close_race, ended_at, open_game, open_saved, poppy_rush, text_of, won_by_35,
-}
+import ./rules/positions { all_but_one, close_race, ended_at, poppy_rush, won_by_35 }
+import ./steps { click_plot, open_game, open_saved, text_of }
 
 with test_tabs
 

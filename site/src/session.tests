@@ -1,12 +1,11 @@
 import json
 import test_tabs { BrowserTab, css, open_blank_tab, open_tab, wait }
-import ./rules/helpers {
-  all_but_one, buried, called, called_before_the_bonus, called_by_jackrabbit, ironwood, lily, poppy,
+import ./rules/helpers { buried, called, ironwood, lily, poppy }
+import ./rules/positions {
+  all_but_one, burst, called_before_the_bonus, called_by_jackrabbit, caught_napping, close_race,
+  ended_at, one_way_out, poppy_rush, tempting_ironwood, won_by_16,
 }
-import ./steps {
-  caught_napping, click_plot, close_race, ended_at, one_way_out, open_game, open_saved, pick,
-  poppy_rush, start_shower, text_of, won_by_16,
-}
+import ./steps { click_plot, open_game, open_saved, pick, start_shower, text_of }
 
 with test_tabs
 
@@ -123,8 +122,7 @@ test "the tortoise calls when nothing can catch it" {
 }
 
 test "the tortoise's seed doesn't leave you a sure win, and is the same in a browser" {
-  seeds = [ironwood("E5"), ironwood("C4"), poppy("D5"), ironwood("E6"), poppy("E7")]
-  tab = open_game(seeds, opponent: :tortoise)
+  tab = open_game(tempting_ironwood(), opponent: :tortoise)
   wait(2s)
   expect text_of(tab, ".news") == "Tortoise buried an ironwood at F2."
   expect text_of(tab, ".pan b").ends_with("Call: lose by 2")
@@ -314,7 +312,7 @@ test "leaving between the games is a loss, and a tab that's behind doesn't add a
 
 test "a tab that's behind can't turn a match that's over into a loss, by a seed or by leaving" {
   tab = open_saved(ended_at("A1", :tortoise).then(buried(all_but_one()[..14])))
-  won = ended_at("A1", :tortoise).then(buried(all_but_one() + [lily("A4")]))
+  won = ended_at("A1", :tortoise).then(burst("A4"))
   tab.store(:local, "game", json.encode(won), is_heard: false)
   if each(true, false) { click_plot(tab, "G6") } else { leave(tab) }
   expect against_tortoise(tab) == "1 won, 0 lost, 0 tied"
@@ -331,7 +329,7 @@ test "a recorded match that's put back and played again doesn't count again" {
 }
 
 test "a match that ended without being recorded is recorded as it's loaded" {
-  tab = open_saved(ended_at("A1", :tortoise).then(buried(all_but_one() + [lily("A4")])))
+  tab = open_saved(ended_at("A1", :tortoise).then(burst("A4")))
   expect against_tortoise(tab) == "1 won, 0 lost, 0 tied"
 }
 

@@ -1,9 +1,10 @@
 import test_tabs { BrowserTab, becomes_true, css, wait }
 import ./paint/layout { Point, center_of, flower_spot }
-import ./rules/helpers { all_but_one, called, first_game, ironwood, lily, named, poppy }
+import ./rules/helpers { called, first_game, ironwood, lily, named, poppy }
+import ./rules/positions { all_but_one, poppy_rush, the_six }
 import ./steps {
-  Paint, click_plot, color_at, open_game, open_saved, paint_at, point_at_plot, poppy_rush,
-  start_shower, text_of, the_six,
+  Paint, click_plot, color_at, open_game, open_saved, paint_at, point_at_plot, start_shower,
+  text_of,
 }
 
 with test_tabs

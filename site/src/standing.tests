@@ -1,17 +1,18 @@
 import json
 import test_tabs { BrowserTab, css, open_tab, wait }
 import ./rules/helpers { SavedGame, buried, called, first_game, ironwood, lily, poppy }
-import ./steps {
-  bury, click_plot, close_race, ended_at, one_way_out, open_saved, poppy_rush, text_of, the_six,
+import ./rules/positions {
+  close_race, dry_ironwoods, ended_at, one_way_out, poppy_rush, tempting_ironwood, the_six,
   won_by_16, won_by_35,
 }
+import ./steps { bury, click_plot, open_saved, text_of }
 
 with test_tabs
 
 fn call_and_answer(tab: BrowserTab) {
   tab.click("Call the shower")
   tab.click("Let it rain")
-  bury(tab, [ironwood("C7"), ironwood("C8")])
+  bury(tab, dry_ironwoods())
 }
 
 fn saved_in(tab: BrowserTab) -> SavedGame {
@@ -166,8 +167,7 @@ test "a reply that wins the game and not the match is one that missed" {
 }
 
 test "the tortoise's seed doesn't leave you a sure win of the match" {
-  seeds = [ironwood("E5"), ironwood("C4"), poppy("D5"), ironwood("E6"), poppy("E7")]
-  tab = open_saved(ended_at("C7", :tortoise).then(buried(seeds)))
+  tab = open_saved(ended_at("C7", :tortoise).then(buried(tempting_ironwood())))
   wait(2s)
   expect text_of(tab, ".news").starts_with("Tortoise buried")
     and not text_of(tab, ".news").contains("an ironwood at F2")

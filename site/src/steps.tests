@@ -3,22 +3,13 @@ import json
 import test_tabs { BrowserTab, TestColor, css, open_blank_tab, wait }
 import ./paint/layout { Point, center_of, seed_spot }
 import ./rules/garden { Gardener, Planting }
-import ./rules/helpers {
-  SavedGame, all_but_one, buried, called, first_game, ironwood, lily, named, poppy,
-}
+import ./rules/helpers { SavedGame, buried, called, first_game, ironwood, lily, named, poppy }
 import ./rules/journal { Setup }
 import ./rules/opponent { Opponent }
 import ./rules/plots { plot_name }
+import ./rules/positions { dry_ironwoods, the_six }
 
-// The tests use desert 1, where "." is sand, "l" is loam, "w" is the wash and "#" is rock.
-//
-//     A      . . . . . .
-//     B     # . . . # . #
-//     C    . . . . l l l l
-//     D   l l l l l w w l w
-//     E    w w w w w l w w
-//     F     l l l w . l l
-//     G      . . l l . .
+// The game is in desert 1, which rules/positions.tests has a map of.
 pub fn open_game(
   seeds: [Planting],
   opponent: Opponent? = none,
@@ -123,59 +114,6 @@ pub fn marker_on(tab: BrowserTab, name: Str) -> Paint {
   paint_at(tab, seed_spot(named(name)).moved(-16.0, 1.0))
 }
 
-// In a sprinkle each of marigold's poppies leaves one of violet's ironwoods too dry to wake.
-pub fn poppy_rush() -> List<Planting> {
-  [poppy("D3"), ironwood("C2"), poppy("D7"), ironwood("C7"), poppy("F4"), ironwood("F5")]
-}
-
-// The same with the colors swapped, and violet to move.
-pub fn caught_napping() -> List<Planting> {
-  [
-    ironwood("C2"), poppy("D3"), ironwood("C7"), poppy("D7"), ironwood("F5"), poppy("F4"),
-    lily("A1"),
-  ]
-}
-
-// Violet is to move. What's at stake in a call depends on where marigold's last poppy went.
-pub fn close_race(last_poppy: Str) -> List<Planting> {
-  [
-    ironwood("E6"),
-    poppy("D7"),
-    ironwood("C3"),
-    poppy("D3"),
-    ironwood("E4"),
-    ironwood("F4"),
-    poppy(last_poppy),
-  ]
-}
-
-// If violet calls now, one reply ties and none wins.
-pub fn one_way_out() -> List<Planting> {
-  [
-    ironwood("C3"), poppy("C2"), ironwood("E6"), poppy("D7"), ironwood("D4"), poppy("E4"),
-    poppy("D3"),
-  ]
-}
-
-pub fn the_six() -> List<Planting> {
-  [ironwood("E4"), lily("E3"), poppy("A3"), poppy("D8"), lily("A1"), lily("A6")]
-}
-
-// A match's first game between friends, which marigold called and won 64 to 29.
-pub fn won_by_35() -> SavedGame {
-  first_game(none, :marigold, called(the_six(), [ironwood("C7"), ironwood("C8")]))
-}
-
-// A match's first game, which you called and won 54 to 38.
-pub fn won_by_16(rival: Opponent) -> SavedGame {
-  first_game(rival, :marigold, called(poppy_rush(), [poppy("D2"), poppy("E6")]))
-}
-
-// A match's first game, which the opponent began and you ended with a lily.
-pub fn ended_at(last_lily: Str, rival: Opponent) -> SavedGame {
-  first_game(rival, :violet, buried(all_but_one() + [lily(last_lily)]))
-}
-
 // In the sprinkle, marigold's ironwood drinks 1, 5 and 11 drops for 34 points, and the poppy on
 // sand drinks 1 and 4. Violet's lily in the shade drinks 3 for 15, and the poppy drinks 1, 7 and 6.
 // The other lilies have no shade, and marigold has 25 for the call.
@@ -183,10 +121,6 @@ pub fn start_shower() -> BrowserTab {
   tab = open_game(the_six())
   tab.click("Call the shower")
   tab.click("Let it rain")
-
-  // The poppy at D8 leaves these too dry to wake.
-  pick(tab, "Ironwood")
-  click_plot(tab, "C7")
-  click_plot(tab, "C8")
+  bury(tab, dry_ironwoods())
   tab
 }

@@ -1,9 +1,9 @@
 import test_tabs { BrowserTab, css, open_blank_tab, open_tab, wait }
 import ./paint/layout { center_of }
-import ./rules/helpers { all_but_one, buried, first_game, ironwood, lily, named, poppy }
+import ./rules/helpers { buried, first_game, ironwood, lily, named, poppy }
+import ./rules/positions { all_but_one, close_race, dry_ironwoods, ended_at, poppy_rush, the_six }
 import ./steps {
-  bury, click_plot, click_twice, tap_twice, close_race, ended_at, marker_on, on_screen, open_game,
-  open_saved, poppy_rush, text_of, the_six,
+  bury, click_plot, click_twice, marker_on, on_screen, open_game, open_saved, tap_twice, text_of,
 }
 
 with test_tabs
@@ -113,7 +113,7 @@ fn call_slip_and_answer(tab: BrowserTab) {
   expect text_of(tab, ".headline") == "Violet’s last two seeds"
   expect text_of(tab, ".news") == "Violet took back a poppy at A2."
   expect tab.is_disabled("The shower is called") and tab.is_disabled("Take back")
-  bury(tab, [ironwood("C7"), ironwood("C8")])
+  bury(tab, dry_ironwoods())
   tab.type("Day", "7")
   expect text_of(tab, ".scoreboard dd") == "64 | 29"
 }

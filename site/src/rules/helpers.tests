@@ -1,3 +1,4 @@
+// What the tests build gardens, moves and saved games from.
 import json { Json }
 import ./game { Move }
 import ./garden { Bed, Garden, Gardener, Planting, Soil }
@@ -53,32 +54,3 @@ pub fn SavedGame.then(self, moves: [Move]) -> SavedGame {
 pub fn load(saved: SavedGame) -> Journal? { json.try_decode<Journal>(json.encode(saved)) }
 
 pub fn loaded(saved: SavedGame) -> Journal { load(saved) else panic("it keeps the rules") }
-
-// Fifteen seeds, so that violet's next one bursts the cloud.
-pub fn all_but_one() -> List<Planting> {
-  [
-    ironwood("E4"), ironwood("D7"), poppy("C6"), poppy("E2"), lily("E7"), lily("F4"),
-    ironwood("B3"), poppy("C2"), poppy("F6"), ironwood("C4"), lily("D6"), lily("D4"),
-    poppy("A5"), ironwood("F2"), lily("E3"),
-  ]
-}
-
-// The jackrabbit has gambled, and you've buried one of your two seeds.
-pub const called_by_jackrabbit =
-  `{"setup":{"desert_number":1,"opponent":"jackrabbit","first":"marigold"},"moves":[`
-    + `{"plant":{"seed":"ironwood","plot":35}},{"plant":{"seed":"poppy","plot":27}},`
-    + `{"plant":{"seed":"ironwood","plot":15}},{"plant":{"seed":"poppy","plot":23}},`
-    + `{"plant":{"seed":"ironwood","plot":33}},{"plant":{"seed":"ironwood","plot":41}},`
-    + `{"plant":{"seed":"poppy","plot":43}},"call",{"plant":{"seed":"poppy","plot":4}}],`
-    + `"verdict":{"tested":3280,"upsets":15,"strongest":`
-    + `{"first":{"seed":"poppy","plot":14},"second":{"seed":"lily","plot":34},"lead":-6}}}`
-
-// As the first release saved it, before a call had a bonus.
-pub const called_before_the_bonus =
-  `{"setup":{"desert_number":1,"opponent":"jackrabbit","first":"marigold"},"moves":[`
-    + `{"plant":{"seed":"ironwood","plot":14}},{"plant":{"seed":"poppy","plot":23}},`
-    + `{"plant":{"seed":"ironwood","plot":19}},{"plant":{"seed":"poppy","plot":27}},`
-    + `{"plant":{"seed":"ironwood","plot":42}},{"plant":{"seed":"poppy","plot":41}},`
-    + `{"plant":{"seed":"lily","plot":0}},"call",{"plant":{"seed":"poppy","plot":4}}],`
-    + `"verdict":{"tested":3280,"upsets":19,"strongest":`
-    + `{"first":{"seed":"poppy","plot":22},"second":{"seed":"poppy","plot":35},"lead":-7}}}`

@@ -1,8 +1,7 @@
 import json
 import random
-import ./helpers {
-  SavedGame, all_but_one, buried, called_by_jackrabbit, first_game, lily, load, loaded, poppy,
-}
+import ./helpers { SavedGame, buried, first_game, lily, load, loaded, poppy }
+import ./positions { all_but_one, burst, called_by_jackrabbit }
 
 fn sown_at_random(number: Int, count: Int) -> List<Move> {
   var rng = random.new(number), moves = List<Move>()
@@ -163,7 +162,7 @@ test "a seed that answered the opponent's call goes alone, and one that prompted
 test "nothing is taken back once it has rained, whoever buried the last seed" {
   setup = Setup { desert_number: 1, opponent: each(none, some(Opponent.coyote)), first: :marigold }
   expect Journal { setup, moves: buried(all_but_one()) }.allowed_take_back()?.planting == lily("E3")
-  rained = Journal { setup, moves: buried(all_but_one() + [lily("A4")]) }
+  rained = Journal { setup, moves: burst("A4") }
   var saved = copy rained
   expect not saved.take_back(rained) and saved == rained
 }

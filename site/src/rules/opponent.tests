@@ -2,6 +2,7 @@ import ./bloom { Score }
 import ./desert { desert }
 import ./helpers { all_of, ironwood, lily, poppy }
 import ./outlook { Plan, likely_seeds }
+import ./positions { caught_napping, close_race, tempting_ironwood }
 import ./replies { Reply }
 
 // A move that the rules refuse fails the test.
@@ -110,7 +111,7 @@ fn lead_left_by(game: Game, planting: Planting) -> Int {
 }
 
 test "the tortoise passes over its best seed if that would leave you a sure win" {
-  game = in_first_desert([ironwood("E5"), ironwood("C4"), poppy("D5"), ironwood("E6"), poppy("E7")])
+  game = in_first_desert(tempting_ironwood())
   expect best_plan(game).planting == ironwood("E4") and lead_left_by(game, ironwood("E4")) == 5
   expect decide(:tortoise, game, each(1, 2)) == :plant(ironwood("F2"))
   expect lead_left_by(game, ironwood("F2")) <= 0
@@ -140,13 +141,7 @@ test "the tortoise keeps its best seed if that's safe, if none is, or if you can
 }
 
 // If violet calls, 46 of 3,280 replies would win or tie this game, and the best wins it by 9.
-fn race_after(first_game: Score) -> Game {
-  seeds = [
-    ironwood("E6"), poppy("D7"), ironwood("C3"), poppy("D3"), ironwood("E4"), ironwood("F4"),
-    poppy("F5"),
-  ]
-  in_first_desert(seeds, carried: first_game)
-}
+fn race_after(first_game: Score) -> Game { in_first_desert(close_race("F5"), carried: first_game) }
 
 test "the tortoise calls a second game that it may lose, but only if it's sure of the match" {
   sure = race_after(Score { marigold: 106, violet: 116 })
@@ -162,21 +157,15 @@ test "the jackrabbit's risk is that of not winning the match" {
 }
 
 test "the coyote gambles only if it guesses that planting on would lose the match" {
-  seeds = [
-    ironwood("C2"), poppy("D3"), ironwood("C7"), poppy("D7"), ironwood("F5"), poppy("F4"),
-    lily("A1"),
-  ]
-
   // It expects to win this game by 19. At these leads, from 1 to 52 of 3,280 pairs would upset it.
   (behind_by, calls) = each((18, false), (19, false), (20, true), (30, true))
-  game = in_first_desert(seeds, carried: Score { marigold: behind_by })
+  game = in_first_desert(caught_napping(), carried: Score { marigold: behind_by })
   expect best_plan(game).lead == 19 - behind_by
   expect (decide(:coyote, game, 1) is :call(_)) == calls
 }
 
 test "the tortoise looks out for a call that's sure of the match" {
-  seeds = [ironwood("E5"), ironwood("C4"), poppy("D5"), ironwood("E6"), poppy("E7")]
-  game = in_first_desert(seeds, carried: Score { marigold: 121, violet: 118 })
+  game = in_first_desert(tempting_ironwood(), carried: Score { marigold: 121, violet: 118 })
   expect lead_left_by(game, ironwood("F2")) == 1
   expect decide(:tortoise, game, 1) is :plant(planting) and lead_left_by(game, planting) <= 0
 }

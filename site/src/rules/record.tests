@@ -1,19 +1,8 @@
 import json
-import ./game { Move }
 import ./garden { Gardener }
-import ./helpers {
-  SavedGame, all_but_one, buried, called, first_game, ironwood, lily, loaded, poppy,
-}
+import ./helpers { SavedGame, buried, called, first_game, ironwood, lily, loaded, poppy }
 import ./journal { Setup, start_over }
-
-// Whoever plants first calls after the opening, and wins by 35.
-fn rout() -> List<Move> {
-  six = [ironwood("E4"), lily("E3"), poppy("A3"), poppy("D8"), lily("A1"), lily("A6")]
-  called(six, [ironwood("C7"), ironwood("C8")])
-}
-
-// Nobody calls, and whoever plants first wins by 10, by 8, or loses by 3.
-fn burst(last_lily: Str) -> List<Move> { buried(all_but_one() + [lily(last_lily)]) }
+import ./positions { burst, rout }
 
 test "a finished match has the result of its totals, and keeps it when it's left" {
   (first, second, outcome) =
