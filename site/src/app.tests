@@ -1,7 +1,7 @@
 import test_tabs { css, open_tab, wait }
 import ./rules/helpers { buried }
 import ./rules/positions { close_race, ended_at, poppy_rush, won_by_16 }
-import ./steps { click_plot, open_game, open_saved, text_of }
+import ./steps { call_the_shower, click_plot, open_game, open_saved, text_of }
 
 with test_tabs
 
@@ -37,8 +37,7 @@ test "in a window of any shape, the page fits across and all of the board shows 
   tab.set_reduced_motion(each(false, true))
   tab.resize(width, height)
   expect not tab.overflows_horizontally(css("html"))
-  tab.click("Call the shower")
-  tab.click("Let it rain")
+  call_the_shower(tab)
   wait(2s)
   expect text_of(tab, ".headline") == "The one shower"
   seen = tab.bounding_box(css("#board"))
@@ -66,8 +65,7 @@ test "a match fits a phone and a laptop, from its scales to its dialog and its e
     and box.x + box.width <= F64(width)
     and not tab.overflows_horizontally(css("dialog"))
   tab.click("Cancel")
-  tab.click("Call the shower")
-  tab.click("Let it rain")
+  call_the_shower(tab)
   wait(2s)
   tab.type("Day", "7")
   expect not tab.overflows_horizontally(css("html"))

@@ -6,7 +6,8 @@ import ./rules/helpers { ironwood, lily, named, poppy }
 import ./rules/plots { plot_name }
 import ./rules/positions { all_but_one, caught_napping, poppy_rush }
 import ./steps {
-  Paint, click_plot, color_at, open_game, paint_at, pick, point_at_plot, tap_plot, text_of,
+  Paint, call_the_shower, click_plot, color_at, open_game, paint_at, pick, point_at_plot, tap_plot,
+  text_of,
 }
 
 with test_tabs
@@ -91,8 +92,7 @@ test "on every turn, the rains on offer are those that can fall on the seeds tha
   for planting in all_but_one() {
     if game.has_rained() { break }
     if game.buried == calls_at {
-      tab.click("Call the shower")
-      tab.click("Let it rain")
+      call_the_shower(tab)
       game.play(:call)
     }
 
@@ -174,8 +174,7 @@ test "by touch, the opponent's ninth seed leaves on offer the sprinkle of your s
 test "once the shower is called, the board shows only the rain that's coming" {
   tab = open_game(poppy_rush() + [lily("A1"), lily("A2"), lily("A3")])
   pick(tab, "Downpour")
-  tab.click("Call the shower")
-  tab.click("Let it rain")
+  call_the_shower(tab)
   click_plot(tab, "A4")
   expect text_of(tab, ".forecast [aria-pressed=true] b") == "Sprinkle"
   expect text_of(tab, ".forecast :disabled b") == "Soaking | Downpour"
@@ -186,8 +185,7 @@ test "the tiles show flowers alone until the call, and then include the caller's
     each((poppy_rush(), "41 : 0", "66 : 0"), (caught_napping(), "0 : 41", "0 : 66"))
   tab = open_game(seeds)
   expect text_of(tab, ".forecast [aria-pressed=true] .points") == flowers
-  tab.click("Call the shower")
-  tab.click("Let it rain")
+  call_the_shower(tab)
   tab.hover("How to play")
   expect text_of(tab, ".points") == with_bonus
 

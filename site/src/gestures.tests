@@ -3,8 +3,8 @@ import ./paint/layout { center_of }
 import ./rules/helpers { buried, first_game, lily, named }
 import ./rules/positions { all_but_one, poppy_rush, the_six, won_by_35 }
 import ./steps {
-  click_plot, click_twice, hold_key, on_screen, open_game, open_saved, point_at_plot, tap_twice,
-  text_of,
+  click_plot, click_twice, hold_key, on_screen, open_game, open_saved, point_at_plot,
+  record_against, tap_twice, text_of,
 }
 
 with test_tabs
@@ -60,7 +60,7 @@ test "in a large window, a double click on Cancel or Start buries nothing" {
   click_twice(tab, "Start")
   expect tab.is_visible("bursts in 16 seeds")
   tab.click("New game")
-  expect tab.texts(css(".rivals .record"))[2] == "0 won, 1 lost, 0 tied"
+  expect record_against(tab, :tortoise) == "0 won, 1 lost, 0 tied"
   expect not tab.screen().contains("counts as a loss")
 }
 

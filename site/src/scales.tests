@@ -3,7 +3,7 @@ import ./rules/helpers { SavedGame, buried, ironwood, lily, poppy }
 import ./rules/journal { Setup }
 import ./rules/opponent { Opponent }
 import ./rules/positions { all_but_one, close_race, ended_at, poppy_rush, won_by_35 }
-import ./steps { click_plot, open_game, open_saved, text_of }
+import ./steps { call_the_shower, click_plot, open_game, open_saved, pan_text, pan_title, text_of }
 
 with test_tabs
 
@@ -12,10 +12,9 @@ test "the worst that the scales warn of really can happen" {
   wait(1s)
 
   // The 41 bare plots make 820 pairs, and each of a pair can have a poppy or a lily.
-  expect tab.texts(css(".pan b"))[1] == "Call: lose by 9"
-  expect tab.texts(css(".pan"))[1].ends_with("At worst. 46 of 3,280 replies would win or tie.")
-  tab.click("Call the shower")
-  tab.click("Let it rain")
+  expect pan_title(tab, "Call") == "Call: lose by 9"
+  expect pan_text(tab, "Call").ends_with("At worst. 46 of 3,280 replies would win or tie.")
+  call_the_shower(tab)
   for name in ["C2", "D8"] { click_plot(tab, name) }
   tab.type("Day", "7")
   expect text_of(tab, ".headline") == "Marigold wins by 9"
@@ -25,10 +24,9 @@ test "a call that the scales say is a sure win beats the tortoise's best reply" 
   tab = open_game(poppy_rush(), opponent: :tortoise)
   wait(1s)
   expect tab.texts(css(".points"))[0] == "41 : 0"
-  expect tab.texts(css(".pan b"))[1] == "Call: a sure win"
-  expect tab.texts(css(".pan"))[1].ends_with("By 16 at worst, whatever two seeds follow.")
-  tab.click("Call the shower")
-  tab.click("Let it rain")
+  expect pan_title(tab, "Call") == "Call: a sure win"
+  expect pan_text(tab, "Call").ends_with("By 16 at worst, whatever two seeds follow.")
+  call_the_shower(tab)
   wait(2s)
   tab.type("Day", "7")
   expect text_of(tab, ".headline") == "You win by 16"
@@ -44,10 +42,9 @@ test "the scales say which opponents will find the best reply, and those do" {
   // It's the race in which 46 replies would do, with the opponent going first.
   tab = open_game(close_race("F5"), opponent: rival, first: :violet)
   wait(1s)
-  expect tab.texts(css(".pan"))[1].ends_with("46 of 3,280 replies would win or tie{warning}")
+  expect pan_text(tab, "Call").ends_with("46 of 3,280 replies would win or tie{warning}")
   if rival == :jackrabbit { return }
-  tab.click("Call the shower")
-  tab.click("Let it rain")
+  call_the_shower(tab)
   wait(2s)
   tab.type("Day", "7")
   expect text_of(tab, ".headline") == "{rival.title} wins by 9"
@@ -65,7 +62,7 @@ test "the scales dip toward a sure call, and are weighed afresh for the next gar
     poppy("B2"), lily("G1"),
   ])
   wait(1s)
-  expect tab.texts(css(".pan b"))[1] == "Call: a sure win"
+  expect pan_title(tab, "Call") == "Call: a sure win"
   expect tab.has_text(css(".scales"), "By 37 at worst")
   expect tab.attribute(css(".beam"), "style") == "rotate: 8deg;"
   click_plot(tab, "G6")
@@ -87,7 +84,7 @@ test "the question before a call names the rain that the last two seeds will bri
 test "with one seed left, planting on promises just what the best seed then wins" {
   tab = open_game(all_but_one())
   wait(1s)
-  margin = tab.texts(css(".pan b"))[0].replace("Plant on: win by ", "")
+  margin = pan_title(tab, "Plant on").replace("Plant on: win by ", "")
   tab.close()
 
   played = open_game(all_but_one(), opponent: :tortoise)
@@ -107,7 +104,7 @@ test "in a second game the scales weigh the match, and the tiles show the game a
   wait(1s)
   expect tab.texts(css(".points"))[0] == "0 : 41"
   expect text_of(tab, ".pan b") == "Plant on: lose the match by 45 | Call: lose the match by 19"
-  expect tab.texts(css(".pan"))[1]
+  expect pan_text(tab, "Call")
     .ends_with("At worst. 149 of 3,444 replies would win or tie the match.")
 }
 
@@ -119,8 +116,7 @@ test "a call that's a sure win of the match wins it, though the game is lost" {
   wait(1s)
   expect text_of(tab, ".pan b") == "Plant on: win the match by 31 | Call: a sure win of the match"
   expect tab.has_text(css(".scales"), "By 1 at worst")
-  tab.click("Call the shower")
-  tab.click("Let it rain")
+  call_the_shower(tab)
   wait(2s)
   tab.type("Day", "7")
   expect text_of(tab, ".scoreboard dd") == "50 | 59"

@@ -5,7 +5,10 @@ import ./rules/positions {
   all_but_one, burst, called_before_the_bonus, called_by_jackrabbit, caught_napping, close_race,
   ended_at, one_way_out, poppy_rush, tempting_ironwood, won_by_16,
 }
-import ./steps { click_plot, open_game, open_saved, pick, start_shower, text_of }
+import ./steps {
+  bury_in_new_desert, call_the_shower, click_plot, deaf_twin_of, open_game, open_saved, pan_text,
+  pick, record_against, start_shower, text_of,
+}
 
 with test_tabs
 
@@ -40,11 +43,8 @@ test "with the game open in two tabs, the opponent still moves once" {
 }
 
 test "the opponent's seed stays put if two tabs save its move in the same instant" {
-  // Neither hears the other in time, which a second browser stands in for.
   tab = open_game([poppy("D5")], opponent: :jackrabbit)
-  other = open_blank_tab(browser: "unheard")
-  other.store(:local, "game", tab.stored(:local, "game"))
-  other.visit("/")
+  other = deaf_twin_of(tab)
   wait(2s)
   landed = text_of(tab, ".news")
   expect landed.starts_with("Jackrabbit buried")
@@ -57,8 +57,7 @@ test "a call can be thought better of, and once made gives the rival two seeds" 
   tab.click("Call the shower")
   tab.click("Not yet")
   expect text_of(tab, ".headline") == "Marigold’s turn"
-  tab.click("Call the shower")
-  tab.click("Let it rain")
+  call_the_shower(tab)
   expect text_of(tab, ".headline") == "Violet’s last two seeds"
   expect tab.is_disabled("The shower is called")
   click_plot(tab, "A1")
@@ -219,10 +218,11 @@ const no_matches = "0 won, 0 lost, 0 tied"
 // What New game shows beside the tortoise. There's nothing against the other two.
 fn against_tortoise(tab: BrowserTab) -> Text {
   tab.click("New game")
-  shown = tab.texts(css(".rivals .record"))
+  expect tab.count(css(".rivals .record")) == 3
+  for rival in [Opponent.jackrabbit, :coyote] { expect record_against(tab, rival) == no_matches }
+  shown = record_against(tab, :tortoise)
   tab.click("Cancel")
-  expect shown.size == 3 and shown[0] == no_matches and shown[1] == no_matches
-  shown[2]
+  shown
 }
 
 // The tortoise has called the second game, and you've buried one of your two seeds.
@@ -269,8 +269,7 @@ test "a match is recorded once, and leaving one is a loss only after you've buri
   tab.click("Start")
   for either in [tab, other] { expect against_tortoise(either) == "0 won, 1 lost, 0 tied" }
 
-  // The desert is new, so the first of these may be a rock. If not, the second comes out of turn.
-  for name in ["D4", "D5"] { click_plot(tab, name) }
+  bury_in_new_desert(tab)
   wait(1s)
   playing = tab.stored(:local, "game")
   tab.click("New game")
@@ -291,9 +290,7 @@ test "a match whose last seed is the opponent's is recorded once, though both ta
 
 test "leaving between the games is a loss, and a tab that's behind doesn't add another" {
   tab = open_saved(won_by_16(:tortoise))
-  other = open_blank_tab(browser: "unheard")
-  other.store(:local, "game", tab.stored(:local, "game"))
-  other.visit("/")
+  other = deaf_twin_of(tab)
   tab.click("New game")
   expect tab.is_visible(loss_warning)
   tab.click("Start")
@@ -305,7 +302,7 @@ test "leaving between the games is a loss, and a tab that's behind doesn't add a
   expect against_tortoise(other) == "0 won, 1 lost, 0 tied"
 
   // The match that it began is a new one, and counts by itself.
-  for name in ["D4", "D5"] { click_plot(other, name) }
+  bury_in_new_desert(other)
   leave(other)
   expect against_tortoise(other) == "0 won, 2 lost, 0 tied"
 }
@@ -348,10 +345,10 @@ test "an unreadable record starts again, with its notice, while nothing can be s
   finish(tab)
   expect notices_in(tab, "aside") == 1
   tab.click("New match in a new desert")
-  for name in ["D4", "D5", "A1"] { click_plot(tab, name) }
+  bury_in_new_desert(tab)
   for (counts, expected) in [("0 won, 1 lost, 0 tied", 1), ("0 won, 2 lost, 0 tied", 0)] {
     tab.click("New game")
-    expect tab.texts(css(".rivals .record"))[2] == counts and notices_in(tab, "dialog") == expected
+    expect record_against(tab, :tortoise) == counts and notices_in(tab, "dialog") == expected
     tab.click("Start")
   }
 }
@@ -381,7 +378,7 @@ test "a save from before there were matches opens as a single game" {
   tab.reload()
   wait(1s)
   expect text_of(tab, ".headline") == "Violet’s turn" and text_of(tab, ".standing") == ""
-  expect tab.texts(css(".pan"))[1].ends_with("At worst. 46 of 3,280 replies would win or tie.")
+  expect pan_text(tab, "Call").ends_with("At worst. 46 of 3,280 replies would win or tie.")
 }
 
 test "a record that can't be read starts again, and you're told" {
@@ -415,7 +412,7 @@ test "a record that's cut short on a match's last screen brings a notice, until 
 
   tab.click("Start")
   wait(2s)
-  for name in ["D4", "D5", "A1"] { click_plot(tab, name) }
+  bury_in_new_desert(tab)
   leave(tab)
   expect against_tortoise(tab) == "0 won, 2 lost, 0 tied"
   tab.click("New game")
@@ -458,10 +455,10 @@ test "however a record comes to start again, the page says so until its second m
   expect tab.screen().contains(notice) == is_untold
   tab.reload()
   wait(2s)
-  for name in ["D4", "D5", "A1"] { click_plot(tab, name) }
+  bury_in_new_desert(tab)
   for (counts, expected) in [("0 won, 1 lost, 0 tied", notices), ("0 won, 2 lost, 0 tied", 0)] {
     tab.click("New game")
-    expect tab.texts(css(".rivals .record"))[2] == counts and notices_in(tab, "dialog") == expected
+    expect record_against(tab, :tortoise) == counts and notices_in(tab, "dialog") == expected
     tab.click("Start")
   }
 }

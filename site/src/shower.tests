@@ -3,8 +3,8 @@ import ./paint/layout { Point, center_of, flower_spot }
 import ./rules/helpers { called, first_game, ironwood, lily, named, poppy }
 import ./rules/positions { all_but_one, poppy_rush, the_six }
 import ./steps {
-  Paint, click_plot, color_at, open_game, open_saved, paint_at, point_at_plot, start_shower,
-  text_of,
+  Paint, call_the_shower, click_plot, color_at, open_game, open_saved, paint_at, point_at_plot,
+  start_shower, text_of,
 }
 
 with test_tabs
@@ -160,8 +160,7 @@ test "the week is drunk from the rain that fell" {
     ironwood("B6"),
   ]
   tab = open_game(seeds[..count - 2])
-  tab.click("Call the shower")
-  tab.click("Let it rain")
+  call_the_shower(tab)
   for name in ["C1", "C8"] { click_plot(tab, name) }
   tab.type("Day", "7")
   point_at_plot(tab, "F4")
@@ -183,8 +182,7 @@ test "a flower has the color of the gardener whose plant drank the drop" {
 test "the bonus settles a game in which the flowers are equal" {
   // Marigold's poppy drinks 14 drops, and violet's two drink 10 and 4.
   tab = open_game([poppy("D8"), lily("G1"), lily("G2"), lily("G3"), lily("G4"), lily("G5")])
-  tab.click("Call the shower")
-  tab.click("Let it rain")
+  call_the_shower(tab)
   for name in ["C5", "A5"] { click_plot(tab, name) }
   tab.type("Day", "7")
   expect text_of(tab, ".headline") == "Marigold wins by 25"

@@ -5,13 +5,12 @@ import ./rules/positions {
   close_race, dry_ironwoods, ended_at, one_way_out, poppy_rush, tempting_ironwood, the_six,
   won_by_16, won_by_35,
 }
-import ./steps { bury, click_plot, open_saved, text_of }
+import ./steps { bury, call_the_shower, click_plot, open_saved, pan_title, text_of }
 
 with test_tabs
 
 fn call_and_answer(tab: BrowserTab) {
-  tab.click("Call the shower")
-  tab.click("Let it rain")
+  call_the_shower(tab)
   bury(tab, dry_ironwoods())
 }
 
@@ -171,5 +170,5 @@ test "the tortoise's seed doesn't leave you a sure win of the match" {
   wait(2s)
   expect text_of(tab, ".news").starts_with("Tortoise buried")
     and not text_of(tab, ".news").contains("an ironwood at F2")
-  expect tab.texts(css(".pan b"))[1].starts_with("Call: lose the match by")
+  expect pan_title(tab, "Call").starts_with("Call: lose the match by")
 }

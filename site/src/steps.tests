@@ -30,6 +30,15 @@ pub fn open_saved(journal: SavedGame, is_phone: Bool = false) -> BrowserTab {
   tab
 }
 
+// A second browser stands in for a tab that doesn't hear of the first one's saves.
+pub fn deaf_twin_of(tab: BrowserTab) -> BrowserTab {
+  twin = open_blank_tab(browser: "unheard")
+  twin.store(:local, "game", tab.stored(:local, "game"))
+  twin.visit("/")
+  twin.set_frame_rate(2)
+  twin
+}
+
 pub fn on_screen(tab: BrowserTab, point: Point) -> Point {
   scale = tab.bounding_box(css("#board")).width / layout.width
   Point { x: point.x * scale, y: point.y * scale }
@@ -94,7 +103,34 @@ pub fn bury(tab: BrowserTab, seeds: [Planting]) {
   }
 }
 
+// Buries your first seed against an opponent, in a desert that the test hasn't seen. A click may
+// hit a rock, so this tries three plots. Once one has taken the seed, the rest come out of turn.
+pub fn bury_in_new_desert(tab: BrowserTab) {
+  for name in ["D4", "D5", "A1"] { click_plot(tab, name) }
+}
+
+pub fn call_the_shower(tab: BrowserTab) {
+  tab.click("Call the shower")
+  tab.click("Let it rain")
+}
+
 pub fn text_of(tab: BrowserTab, selector: Str) -> Text { tab.texts(css(selector)).join(" | ") }
+
+fn text_starting(tab: BrowserTab, selector: Str, start: Str) -> Text {
+  tab.texts(css(selector)).first_where(text => text.starts_with(start))
+    else panic("nothing there starts so")
+}
+
+// The bold words in one pan of the scales. `choice` is "Plant on" or "Call".
+pub fn pan_title(tab: BrowserTab, choice: Str) -> Text { text_starting(tab, ".pan b", choice) }
+
+// All that the pan says.
+pub fn pan_text(tab: BrowserTab, choice: Str) -> Text { text_starting(tab, ".pan", choice) }
+
+// The counts beside this opponent's name, while New game is open.
+pub fn record_against(tab: BrowserTab, rival: Opponent) -> Text {
+  text_starting(tab, ".rivals span", rival.title)[rival.title.size..].trim()
+}
 
 pub fn color_at(tab: BrowserTab, point: Point) -> TestColor {
   at = on_screen(tab, point)
@@ -119,8 +155,7 @@ pub fn marker_on(tab: BrowserTab, name: Str) -> Paint {
 // The other lilies have no shade, and marigold has 25 for the call.
 pub fn start_shower() -> BrowserTab {
   tab = open_game(the_six())
-  tab.click("Call the shower")
-  tab.click("Let it rain")
+  call_the_shower(tab)
   bury(tab, dry_ironwoods())
   tab
 }

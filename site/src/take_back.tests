@@ -1,9 +1,9 @@
 import test_tabs { BrowserTab, css, open_blank_tab, open_tab, wait }
-import ./paint/layout { center_of }
 import ./rules/helpers { buried, first_game, ironwood, lily, named, poppy }
 import ./rules/positions { all_but_one, close_race, dry_ironwoods, ended_at, poppy_rush, the_six }
 import ./steps {
-  bury, click_plot, click_twice, marker_on, on_screen, open_game, open_saved, tap_twice, text_of,
+  bury, call_the_shower, click_plot, click_twice, deaf_twin_of, hold_key, marker_on, on_screen,
+  open_game, open_saved, pan_text, pan_title, record_against, tap_plot, tap_twice, text_of,
 }
 
 with test_tabs
@@ -96,8 +96,8 @@ test "the opponent's call goes with the seed that it answered" {
   wait(1s)
   expect text_of(tab, ".headline") == "Your turn" and tab.is_visible("bursts in 10 seeds")
   expect text_of(tab, ".forecast .points").starts_with("20 : 47 |")
-  expect tab.texts(css(".pan b"))[1] == "Call: lose by 44"
-  expect tab.texts(css(".pan"))[1].contains("At worst.")
+  expect pan_title(tab, "Call") == "Call: lose by 44"
+  expect pan_text(tab, "Call").contains("At worst.")
   click_plot(tab, "F5")
   wait(1s)
   expect text_of(tab, ".news") == "Jackrabbit buried an ironwood at B3."
@@ -105,8 +105,7 @@ test "the opponent's call goes with the seed that it answered" {
 
 // From the six, Marigold calls, and Violet thinks better of her first answer.
 fn call_slip_and_answer(tab: BrowserTab) {
-  tab.click("Call the shower")
-  tab.click("Let it rain")
+  call_the_shower(tab)
   expect_refused(tab)
   bury(tab, [poppy("A2")])
   tab.click("Take back")
@@ -134,15 +133,6 @@ test "a match's second game gives a fresh take-back, and keeps the lead" {
   expect text_of(tab, ".headline") == "Violet’s turn"
   expect text_of(tab, ".pouch span") == "Poppy ×4 | Ghost lily ×3 | Ironwood ×3"
   expect text_of(tab, ".standing") == "Match: game 2 of 2. Marigold leads by 35 from game 1."
-}
-
-// A second browser stands in for a tab that doesn't hear of the first one's saves.
-fn deaf_twin_of(tab: BrowserTab) -> BrowserTab {
-  twin = open_blank_tab(browser: "unheard")
-  twin.store(:local, "game", tab.stored(:local, "game"))
-  twin.visit("/")
-  twin.set_frame_rate(2)
-  twin
 }
 
 test "a tab that's behind takes nothing back, and shows the newer game" {
@@ -194,9 +184,7 @@ test "the seed that brings the shower can't be taken back" {
 
 test "holding the key down takes back one seed, and the keys still work once the button is disabled" {
   tab = open_game(poppy_rush())
-  tab.key_down("u")
-  tab.key_repeat("u")
-  tab.key_up("u")
+  hold_key(tab, "u")
   expect text_of(tab, ".news") == "Violet took back an ironwood at F5."
   tab.click("Take back")
   tab.press("2")
@@ -237,7 +225,7 @@ test "leaving a match is a loss, though you took back your only seed" {
   expect tab.is_visible("Leaving this match counts as a loss against the Coyote.")
   tab.click("Start")
   tab.click("New game")
-  expect tab.texts(css(".rivals .record"))[1] == "0 won, 1 lost, 0 tied"
+  expect record_against(tab, :coyote) == "0 won, 1 lost, 0 tied"
 }
 
 test "the button is above the board, and leaves Call the shower on a laptop's screen" {
@@ -256,15 +244,9 @@ test "the button is above the board, and leaves Call the shower on a laptop's sc
 
 test "on a touch screen, the plot that a seed came from takes two taps again" {
   tab = open_game([], is_phone: true)
-  at = on_screen(tab, center_of(named("D5")))
-  for _ in 0..2 {
-    tab.finger_down(css("#board"), at.x, at.y)
-    tab.finger_up()
-  }
-
+  for _ in 0..2 { tap_plot(tab, "D5") }
   tab.tap("Take back")
   expect marker_on(tab, "D5") != :marigold
-  tab.finger_down(css("#board"), at.x, at.y)
-  tab.finger_up()
+  tap_plot(tab, "D5")
   expect text_of(tab, ".news") == "Marigold took back a poppy at D5."
 }
