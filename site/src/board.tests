@@ -85,6 +85,18 @@ test "a seed can be buried with the keys" {
   expect text_of(tab, ".news") == "Marigold buried a poppy at C5."
 }
 
+test "Escape puts the seed away, and Space buries only one that's being tried" {
+  tab = open_game([])
+  tab.press_in(css("#board"), "right")
+  expect text_of(tab, ".caption").starts_with("D5 ")
+  tab.press("escape")
+  expect text_of(tab, ".caption").starts_with("Drops show")
+  tab.press("space")
+  expect tab.is_visible("bursts in 16 seeds")
+  for key in ["right", "space"] { tab.press(key) }
+  expect text_of(tab, ".news") == "Marigold buried a poppy at D5."
+}
+
 test "a touch that turns into a scroll buries nothing" {
   tab = open_game([], is_phone: true)
   tap_plot(tab, "D5")

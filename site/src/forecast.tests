@@ -207,3 +207,15 @@ test "the bubble over a plot has marigold's change on the left, and violet's on 
   tab.press("3")
   expect bubble_number(tab, -24.0) == left and bubble_number(tab, 24.0) != right
 }
+
+test "forecasts that are turned off stay off after a reload" {
+  tab = open_game(poppy_rush())
+  tab.click("Forecasts")
+  tab.reload()
+  wait(1s)
+  expect not tab.is_checked("Forecasts") and text_of(tab, ".points") == ""
+  expect not tab.is_visible("Plant or call?") and text_of(tab, ".pan") == ""
+  expect tab.is_enabled("Call the shower")
+  point_at_plot(tab, "E4")
+  expect text_of(tab, ".caption") == "E4 is wash, and holds 3 drops after a sprinkle."
+}

@@ -1,7 +1,8 @@
 import test_tabs { css, wait }
+import ./rules/helpers { buried }
 import ./rules/plots { plot_count, plot_name }
-import ./rules/positions { poppy_rush }
-import ./steps { click_plot, open_game, pick, start_shower, text_of }
+import ./rules/positions { poppy_rush, won_by_16 }
+import ./steps { click_plot, open_game, open_saved, pick, start_shower, text_of }
 
 with test_tabs
 
@@ -65,4 +66,14 @@ test "a game that's begun during a bloom can be played through to a shower of it
   expect not tab.is_visible("Play again in a new desert")
   tab.type("Day", "7")
   expect text_of(tab, ".headline").starts_with("Tortoise wins by")
+}
+
+test "in a second game, New game offers the match as it began" {
+  tab = open_saved(won_by_16(none).then(buried(poppy_rush())))
+  tab.click("New game")
+  expect text_of(tab, ".rivals [aria-pressed=true] b") == "A friend"
+  expect text_of(tab, ".segmented [aria-pressed=true]") == "A match of two"
+  expect tab.is_checked("Marigold plants first")
+  pick(tab, "Coyote")
+  expect tab.is_checked("I plant first") and not tab.is_visible("Marigold plants first")
 }

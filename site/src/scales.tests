@@ -2,8 +2,12 @@ import test_tabs { css, wait }
 import ./rules/helpers { SavedGame, buried, ironwood, lily, poppy }
 import ./rules/journal { Setup }
 import ./rules/opponent { Opponent }
-import ./rules/positions { all_but_one, close_race, ended_at, poppy_rush, won_by_35 }
-import ./steps { call_the_shower, click_plot, open_game, open_saved, pan_text, pan_title, text_of }
+import ./rules/positions {
+  all_but_one, close_race, ended_at, one_way_out, poppy_rush, won_by_16, won_by_35,
+}
+import ./steps {
+  bury, call_the_shower, click_plot, open_game, open_saved, pan_text, pan_title, text_of,
+}
 
 with test_tabs
 
@@ -121,4 +125,21 @@ test "a call that's a sure win of the match wins it, though the game is lost" {
   tab.type("Day", "7")
   expect text_of(tab, ".scoreboard dd") == "50 | 59"
   expect text_of(tab, ".headline") == "You win the match by 1"
+}
+
+test "a call that one reply would tie is a tie at worst" {
+  tab = open_game(one_way_out())
+  wait(1s)
+  expect pan_title(tab, "Call") == "Call: a tie"
+  expect pan_text(tab, "Call").ends_with("At worst. 1 of 3,280 replies would win or tie.")
+}
+
+test "in a second game, the tie that the scales warn of is of the match" {
+  tab = open_saved(won_by_16(none))
+  expect text_of(tab, ".scoreboard dd") == "54 | 38"
+  tab.click("Play the second game")
+  bury(tab, poppy_rush())
+  wait(1s)
+  expect text_of(tab, ".pan b") == "Plant on: lose the match by 26 | Call: tie the match"
+  expect pan_text(tab, "Call").ends_with("At worst. 1 of 3,444 replies would win or tie the match.")
 }

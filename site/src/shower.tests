@@ -3,8 +3,8 @@ import ./paint/layout { Point, center_of, flower_spot }
 import ./rules/helpers { called, first_game, ironwood, lily, named, poppy }
 import ./rules/positions { all_but_one, poppy_rush, the_six }
 import ./steps {
-  Paint, call_the_shower, click_plot, color_at, open_game, open_saved, paint_at, point_at_plot,
-  start_shower, text_of,
+  Paint, bury, call_the_shower, click_plot, color_at, open_game, open_saved, paint_at, pick,
+  point_at_plot, start_shower, text_of,
 }
 
 with test_tabs
@@ -187,4 +187,23 @@ test "the bonus settles a game in which the flowers are equal" {
   tab.type("Day", "7")
   expect text_of(tab, ".headline") == "Marigold wins by 25"
   expect text_of(tab, ".scoreboard dd") == "39 | 14"
+}
+
+test "a call brings its own rain, whichever tile was picked, and day 0 still tells of it" {
+  tab = open_game(all_but_one()[..10])
+  pick(tab, "Downpour")
+  tab.click("Call the shower")
+  expect tab.has_text(css("dialog"), "and then a soaking falls.")
+  tab.click("Let it rain")
+  bury(tab, [lily("D4"), lily("E3")])
+  tab.type("Day", "7")
+  expect text_of(tab, ".headline") == "Violet wins by 8"
+  expect text_of(tab, ".scoreboard dd") == "89 | 97"
+  point_at_plot(tab, "E4")
+  expect text_of(tab, ".caption")
+    == "E4 has given 1 of its 4 drops. Marigold buried this ironwood, which has scored 14."
+  tab.type("Day", "0")
+  expect text_of(tab, ".headline") == "The one shower"
+  expect text_of(tab, ".news") == "A soaking leaves 136 drops in the soil."
+  expect text_of(tab, ".scoreboard dd") == "25 | 0" and tab.is_visible("Play again in a new desert")
 }

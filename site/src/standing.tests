@@ -103,6 +103,16 @@ test "a tab that's behind can't restart or wipe a second game" {
   expect saved_in(tab) == newest and text_of(tab, ".standing b") == "Match: game 2 of 2."
 }
 
+test "a tab that missed the start of the second game says so, and shows that game" {
+  tab = open_saved(won_by_16(none))
+  newest = won_by_16(none).then(buried([poppy("D3")]))
+  tab.store(:local, "game", json.encode(newest), is_heard: false)
+  tab.click("Play the second game")
+  expect tab.is_visible("Another tab has moved on from that game.")
+  expect text_of(tab, ".headline") == "Marigold’s turn"
+  expect text_of(tab, ".news") == "Violet buried a poppy at D3."
+}
+
 test "one pair would tie the match, so the tortoise plants and the jackrabbit calls" {
   careful = open_saved(won_by_16(:tortoise).then(buried(poppy_rush())))
   wait(1s)

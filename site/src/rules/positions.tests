@@ -80,8 +80,8 @@ pub fn burst(last_lily: Str) -> List<Move> { buried(all_but_one() + [lily(last_l
 // A match's first game between friends, which marigold called and won 64 to 29.
 pub fn won_by_35() -> SavedGame { first_game(none, :marigold, rout()) }
 
-// A match's first game, which you called and won 54 to 38.
-pub fn won_by_16(rival: Opponent) -> SavedGame {
+// A match's first game, which marigold called and won 54 to 38.
+pub fn won_by_16(rival: Opponent?) -> SavedGame {
   first_game(rival, :marigold, called(poppy_rush(), [poppy("D2"), poppy("E6")]))
 }
 
