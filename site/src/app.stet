@@ -10,6 +10,7 @@ import ./harvest { Harvest }
 import ./keys
 import ./new_game { NewGame }
 import ./pouch { Pouch }
+import ./record_book
 import ./rules/record { result_on_leaving }
 import ./scales { Scales }
 import ./session
@@ -26,7 +27,7 @@ claim never uses Storage.set except [
   session.take_back,
   session.start,
   session.start_second_game,
-  session.add_to_record,
+  record_book.add,
   ForecastSwitch,
 ]
 
@@ -34,7 +35,8 @@ claim never uses session.take_back except [TakeBackButton, keys.press]
 claim never uses session.start except [NewGame, Harvest]
 claim never uses session.start_second_game except [Harvest]
 
-// Only starting a new game can forfeit a match.
+// The record hears only from the session, and only starting a new game can forfeit a match.
+claim never uses record_book.add except [session.save, session.start, session.catch_up_the_record]
 claim never uses result_on_leaving except [session.start]
 
 // The opponent's moves come from its own task, and a person calls only after saying yes to it.

@@ -1,6 +1,6 @@
 import test_tabs { wait }
 import ./rules/helpers { poppy }
-import ./rules/positions { all_but_one, burst, called_by_jackrabbit, close_race }
+import ./rules/positions { all_but_one, called_by_jackrabbit, close_race }
 import ./steps { click_plot, open_game, pick, start_shower, text_of }
 
 with test_tabs

@@ -1,8 +1,8 @@
 // The dialog that sets up a game or a match.
 import widgets/dialog
+import ./record_book { RecordNotice }
 import ./rules/opponent { Opponent }
 import ./session
-import ./standing { RecordNotice, record_against }
 
 table manner_of(rival: Opponent) -> Str {
   :jackrabbit => "Easy. Plants in a hurry, and loves to gamble on an early call."
@@ -28,7 +28,7 @@ pub view NewGame(on.close) {
           <Rival
             title={choice.title}
             manner={manner_of(choice)}
-            record={record_against(choice)}
+            record={record_book.counts_against(choice)}
             aria-pressed={@rival == choice}
             on.click={@rival = choice}
           />

@@ -1,16 +1,13 @@
-// The game or match that's being played. It's saved in the browser after every move or take-back,
-// and the record after every match.
+// The game or match that's being played. It's saved in the browser after every move or take-back.
 import storage
 import worker
 import widgets/toasts
+import ./record_book
 import ./rules/game { Move }
 import ./rules/garden { Gardener }
 import ./rules/journal { Journal, Match, Setup, start_over }
 import ./rules/opponent { Opponent }
-import ./rules/record { Record, Result, final_result, result_on_leaving }
-import ./rules/replies { Verdict }
-
-pub const record_notice = "Your record couldn’t be read, so it starts again."
+import ./rules/record { final_result, result_on_leaving }
 
 const first_visit = Setup { desert_number: 1, opponent: :jackrabbit, first: :marigold }
 
@@ -18,22 +15,15 @@ const first_visit = Setup { desert_number: 1, opponent: :jackrabbit, first: :mar
 const opponent_pause = 700ms
 
 live saved = storage.slot("game", Journal(first_visit))
-live saved_record = storage.slot("record", Record())
 
 pub live setup = @saved.value.setup
 pub live stage = @setup.stage()
 pub live moves = @saved.value.moves
 pub live opponent_verdict = @saved.value.verdict
 pub live current = @saved.value.game()
-pub live is_unreadable = @saved.is_unreadable
+pub live is_game_unreadable = @saved.is_unreadable
 pub live is_under_way = @saved.value.is_under_way()
 pub live is_lost_by_leaving = record.is_lost_by_leaving(@saved.value)
-
-pub live results = if @saved_record.is_unreadable {
-  @saved_record.value.replacing_unreadable()
-} else {
-  @saved_record.value
-}
 
 // The gardener whose pouch and chances the page shows.
 pub live player: Gardener = if @setup.opponent is none { @current.turn } else { :marigold }
@@ -55,24 +45,18 @@ pub fn name_of(gardener: Gardener) -> Text {
 }
 
 pub fn start(rival: Opponent?, first: Gardener, is_match: Bool) {
-  was_told = @results.has_just_started_again()
-
   // A match needs a number that no other tab has recorded.
-  @saved_record.read_again()
-
-  // The record might not be shown again before its second match.
-  if @results.has_just_started_again() and not was_told { toasts.show(record_notice) }
-
-  (seen, known) = (@saved.value, @saved_record.value)
+  recorded = record_book.read_again()
+  seen = @saved.value
   fresh = Setup { desert_number: Random.below(1_000_000), opponent: rival, first }
   left = @saved.change(newest => {
     before = copy newest
-    in_match = if is_match { some(Match { number: known.number_after(before) }) } else { none }
+    in_match = if is_match { some(Match { number: recorded.number_after(before) }) } else { none }
     if start_over(edit newest, seen, Setup { ..fresh, in_match }) { some(before) } else { none }
   })
 
   match left {
-    some(ended) => add_to_record(result_on_leaving(ended))
+    some(ended) => record_book.add(result_on_leaving(ended))
     none => toasts.show("This game is under way in another tab. To end it, choose New game.")
   }
 }
@@ -98,23 +82,11 @@ pub fn play(move: Move) {
 // The move is dropped if another tab has changed the game since this one last heard.
 fn save(next: Journal) {
   @saved.change(newest => newest.move_on_to(next))
-  add_to_record(final_result(@saved.value))
-}
-
-fn add_to_record(ending: Result?) {
-  found = ending else return
-
-  // Saving makes an unreadable record readable, so the new one has to remember that it wasn't.
-  @saved_record.read_again()
-  was_unreadable = @saved_record.is_unreadable
-  @saved_record.change(newest => {
-    if was_unreadable { newest = newest.replacing_unreadable() }
-    newest.add(found)
-  })
+  record_book.add(final_result(@saved.value))
 }
 
 // The last seed may have been saved without the record, if the browser's storage was full.
-task catch_up_the_record { add_to_record(final_result(@saved.value)) }
+task catch_up_the_record { record_book.add(final_result(@saved.value)) }
 
 task play_opponent {
   run while @is_opponents_turn

@@ -2,10 +2,9 @@
 // its end.
 import fields
 import extra/data_table
+import ./record_book { RecordAgainst }
 import ./rules/bloom { Score }
 import ./rules/garden { Gardener }
-import ./rules/opponent { Opponent }
-import ./rules/record { Outcome }
 import ./session { name_of }
 import ./shower
 
@@ -58,17 +57,5 @@ pub view Totals() {
   live table = data_table.table(@lines, row => row.title, @columns)
 
   <data_table.Table class="totals" table={@table} label="The match’s scores" cards={false}/>
-  if session.setup.opponent is some(rival) {
-    <p class="record">"Your matches against the {rival.title}: {record_against(rival)}."</p>
-    <RecordNotice/>
-  }
-}
-
-// This goes wherever the record is shown.
-pub view RecordNotice() {
-  if session.results.has_just_started_again() { <p class="muted">{session.record_notice}</p> }
-}
-
-pub fn record_against(rival: Opponent) -> Text {
-  Outcome.all.map(outcome => "{session.results.count(rival, outcome)} {outcome.name}").join(", ")
+  if session.setup.opponent is some(rival) { <RecordAgainst rival={rival}/> }
 }

@@ -1,6 +1,6 @@
 import json
-import test_tabs { BrowserTab, css, open_tab, wait }
-import ./rules/helpers { SavedGame, buried, called, first_game, ironwood, lily, poppy }
+import test_tabs { BrowserTab, open_tab, wait }
+import ./rules/helpers { SavedGame, buried, called, first_game, lily, poppy }
 import ./rules/positions {
   close_race, dry_ironwoods, ended_at, one_way_out, poppy_rush, tempting_ironwood, the_six,
   won_by_16, won_by_35,

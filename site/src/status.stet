@@ -19,7 +19,7 @@ fn headline() -> Text {
 }
 
 fn news() -> Text {
-  if session.is_unreadable {
+  if session.is_game_unreadable {
     return "Your saved game couldn’t be read, so here’s a new one. Pick a seed and bury it in a plot."
   }
 

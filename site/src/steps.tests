@@ -3,7 +3,7 @@ import json
 import test_tabs { BrowserTab, TestColor, css, open_blank_tab, wait }
 import ./paint/layout { Point, center_of, seed_spot }
 import ./rules/garden { Gardener, Planting }
-import ./rules/helpers { SavedGame, buried, called, first_game, ironwood, lily, named, poppy }
+import ./rules/helpers { SavedGame, buried, named }
 import ./rules/journal { Setup }
 import ./rules/opponent { Opponent }
 import ./rules/plots { plot_name }

@@ -1,9 +1,9 @@
-import test_tabs { BrowserTab, css, open_blank_tab, open_tab, wait }
-import ./rules/helpers { buried, first_game, ironwood, lily, named, poppy }
+import test_tabs { BrowserTab, css, open_tab, wait }
+import ./rules/helpers { buried, first_game, ironwood, lily, poppy }
 import ./rules/positions { all_but_one, close_race, dry_ironwoods, ended_at, poppy_rush, the_six }
 import ./steps {
-  bury, call_the_shower, click_plot, click_twice, deaf_twin_of, hold_key, marker_on, on_screen,
-  open_game, open_saved, pan_text, pan_title, record_against, tap_plot, tap_twice, text_of,
+  bury, call_the_shower, click_plot, click_twice, deaf_twin_of, hold_key, marker_on, open_game,
+  open_saved, pan_text, pan_title, record_against, tap_plot, tap_twice, text_of,
 }
 
 with test_tabs

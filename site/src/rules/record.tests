@@ -1,6 +1,6 @@
 import json
 import ./garden { Gardener }
-import ./helpers { SavedGame, buried, called, first_game, ironwood, lily, loaded, poppy }
+import ./helpers { SavedGame, first_game, loaded }
 import ./journal { Setup, start_over }
 import ./positions { burst, rout }
 
