@@ -8,12 +8,16 @@ with test_tabs
 
 const no_matches = "0 won, 0 lost, 0 tied"
 
-// What New game shows beside the tortoise. There's nothing against the other two.
-fn against_tortoise(tab: BrowserTab) -> Text {
-  tab.click("New game")
+// What the open New game dialog shows beside the tortoise. There's nothing against the other two.
+fn only_counts(tab: BrowserTab) -> Text {
   expect tab.count(css(".rivals .record")) == 3
   for rival in [Opponent.jackrabbit, :coyote] { expect record_against(tab, rival) == no_matches }
-  shown = record_against(tab, :tortoise)
+  record_against(tab, :tortoise)
+}
+
+fn against_tortoise(tab: BrowserTab) -> Text {
+  tab.click("New game")
+  shown = only_counts(tab)
   tab.click("Cancel")
   shown
 }
@@ -131,21 +135,6 @@ test "the record is kept up while nothing can be saved" {
   expect against_tortoise(tab) == "0 won, 1 lost, 0 tied"
 }
 
-test "an unreadable record starts again, with its notice, while nothing can be saved" {
-  tab = one_seed_from_losing()
-  tab.store(:local, "record", "torn")
-  tab.set_storage_full(true)
-  finish(tab)
-  expect notices_in(tab, "aside") == 1
-  tab.click("New match in a new desert")
-  bury_in_new_desert(tab)
-  for (counts, expected) in [("0 won, 1 lost, 0 tied", 1), ("0 won, 2 lost, 0 tied", 0)] {
-    tab.click("New game")
-    expect record_against(tab, :tortoise) == counts and notices_in(tab, "dialog") == expected
-    tab.click("Start")
-  }
-}
-
 test "a match that can't be read is set aside, and the record stays as it was" {
   tab = one_seed_from_losing()
   sound = tab.stored(:local, "game") else panic("the match was saved")
@@ -162,22 +151,25 @@ test "a match that can't be read is set aside, and the record stays as it was" {
   expect tab.stored(:local, "record") == record and tab.stored(:local, "game.unread") == damaged
 }
 
-test "a record that can't be read starts again, and you're told" {
-  tab = one_seed_from_losing()
-  tab.store(:local, "record", "torn")
-  tab.click("New game")
-  expect tab.is_visible("Your record couldn’t be read, so it starts again.")
-  tab.click("Cancel")
-  click_plot(tab, "D8")
-  expect against_tortoise(tab) == "0 won, 1 lost, 0 tied"
-  expect tab.stored(:local, "record.unread") == "torn"
-}
-
 const lost_notice = "Your record couldn’t be read, so it starts again."
 
 fn notices_in(tab: BrowserTab, place: Str) -> Int { tab.count(css("{place} p", text: lost_notice)) }
 
-test "a record that's cut short on a match's last screen brings a notice, until a second match" {
+fn expect_new_game_shows(tab: BrowserTab, counts: Str, notices: Int) {
+  tab.click("New game")
+  expect only_counts(tab) == counts and notices_in(tab, "dialog") == notices
+  tab.click("Cancel")
+}
+
+// The record has one loss, and a new match has just begun. Leaving it makes the second loss.
+fn expect_notices_until_second_match(tab: BrowserTab, notices: Int) {
+  bury_in_new_desert(tab)
+  expect_new_game_shows(tab, "0 won, 1 lost, 0 tied", notices)
+  leave(tab)
+  expect_new_game_shows(tab, "0 won, 2 lost, 0 tied", 0)
+}
+
+test "a match that's on its last screen when the record is cut short is counted again" {
   set_time_limit(120s)
   tab = open_saved(ended_at("A4", :tortoise).then(buried(all_but_one() + [poppy("F3")])))
   expect text_of(tab, ".totals td").starts_with("Game 1 | 106 | 116 | Game 2 | 107 | 121")
@@ -186,18 +178,23 @@ test "a record that's cut short on a match's last screen brings a notice, until 
   for _ in 0..2 {
     tab.reload()
     expect text_of(tab, ".record") == "Your matches against the Tortoise: 0 won, 1 lost, 0 tied."
-    expect notices_in(tab, "aside") == 1 and against_tortoise(tab) == "0 won, 1 lost, 0 tied"
-    tab.click("New game")
-    expect notices_in(tab, "dialog") == 1
+    expect notices_in(tab, "aside") == 1
+    expect_new_game_shows(tab, "0 won, 1 lost, 0 tied", 1)
   }
 
-  tab.click("Start")
-  wait(2s)
-  bury_in_new_desert(tab)
   leave(tab)
-  expect against_tortoise(tab) == "0 won, 2 lost, 0 tied"
-  tab.click("New game")
-  expect notices_in(tab, "dialog") == 0
+  wait(2s)
+  expect_notices_until_second_match(tab, 1)
+}
+
+test "an unreadable record starts again, with its notice, while nothing can be saved" {
+  tab = one_seed_from_losing()
+  tab.store(:local, "record", "torn")
+  tab.set_storage_full(true)
+  finish(tab)
+  expect notices_in(tab, "aside") == 1
+  tab.click("New match in a new desert")
+  expect_notices_until_second_match(tab, 1)
 }
 
 // When the saved record is replaced, and how the tab learns of it.
@@ -220,7 +217,10 @@ test "however a record comes to start again, the page says so until its second m
   if learning == :by_reloading { tab.reload() }
   match timing {
     :before_last_seed => {
-      finish(tab)
+      if learning == :at_once { expect_new_game_shows(tab, no_matches, notices) }
+      click_plot(tab, "D8")
+      if learning == :at_once { expect against_tortoise(tab) == "0 won, 1 lost, 0 tied" }
+      tab.type("Day", "7")
       expect notices_in(tab, "aside") == notices
       leave(tab)
     }
@@ -236,10 +236,6 @@ test "however a record comes to start again, the page says so until its second m
   expect tab.screen().contains(lost_notice) == is_untold
   tab.reload()
   wait(2s)
-  bury_in_new_desert(tab)
-  for (counts, expected) in [("0 won, 1 lost, 0 tied", notices), ("0 won, 2 lost, 0 tied", 0)] {
-    tab.click("New game")
-    expect record_against(tab, :tortoise) == counts and notices_in(tab, "dialog") == expected
-    tab.click("Start")
-  }
+  expect_notices_until_second_match(tab, notices)
+  expect tab.stored(:local, "record.unread") == if notices == 1 { text } else { none }
 }
