@@ -9,6 +9,7 @@ import ./guide { Guide }
 import ./harvest { Harvest }
 import ./keys
 import ./new_game { NewGame }
+import ./opponent_turn
 import ./pouch { Pouch }
 import ./record_book
 import ./rules/record { result_on_leaving }
@@ -40,7 +41,7 @@ claim never uses record_book.add except [session.save, session.start, session.ca
 claim never uses result_on_leaving except [session.start]
 
 // The opponent's moves come from its own task, and a person calls only after saying yes to it.
-claim never uses session.save except [session.play, session.play_opponent]
+claim never uses session.save except [session.play, opponent_turn.play_opponent]
 
 claim before session.play(move) {
   if move is :call { dialog.confirm returned true }

@@ -2,6 +2,7 @@
 import widgets/dialog
 import ./record_book { RecordNotice }
 import ./rules/opponent { Opponent }
+import ./rules/record { is_lost_by_leaving }
 import ./session
 
 table manner_of(rival: Opponent) -> Str {
@@ -14,6 +15,7 @@ pub view NewGame(on.close) {
   var rival = session.setup.opponent
   var goes_first = session.setup.at_the_beginning().first == :marigold
   var is_match = session.stage != :single_game
+  live is_forfeit = is_lost_by_leaving(session.saved_game)
 
   fn begin() {
     session.start(@rival, if @goes_first { :marigold } else { :violet }, @is_match)
@@ -53,7 +55,7 @@ pub view NewGame(on.close) {
         <input type="checkbox" checked={edit @goes_first}/>
         if @rival is none { "Marigold plants first" } else { "I plant first" }
       </label>
-      if session.is_lost_by_leaving {
+      if @is_forfeit {
         <p class="alert warning">
           "Leaving this match counts as a loss against the {session.name_of(:violet)}."
         </p>
