@@ -1,12 +1,12 @@
 // The line under the board, which says in words what the picture shows.
 import ./forecast
 import ./hand
-import ./paint/scene { signed }
 import ./rules/garden { Gardener }
 import ./rules/plots { Plot, plot_name }
 import ./rules/soil { drunk_from }
-import ./session { name_of }
+import ./session
 import ./shower
+import ./words { name_of, signed }
 
 pub view Caption() {
   <p class="caption" aria-live="polite">

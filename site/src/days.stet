@@ -2,9 +2,9 @@
 import icons { Icon }
 import ./rules/bloom { day_count, drinker, ironwood_wakes, last_poppy_day, score }
 import ./rules/garden { Gardener, Seed, rain_for }
-import ./session { name_of }
+import ./session
 import ./shower
-import ./standing { ahead }
+import ./words { ahead, name_of }
 
 pub view Days() {
   live points = score(session.current.garden, shower.sips_so_far).with_bonus(session.current.caller)
@@ -42,11 +42,8 @@ fn headline() -> Text {
   if shower.time <= 0.0 { return "The one shower" }
   if shower.time < F64(day_count) { return "Day {shower.day}" }
   lead = session.current.total().lead_of(:marigold)
-  if lead == 0 {
-    return if session.stage == :second_game { "The match is a tie" } else { "A tie" }
-  }
-
-  "{ahead(lead, "win")}{session.the_match} by {lead.abs()}"
+  if lead == 0 { return words.stake.tied_headline }
+  "{ahead(lead, "win")}{words.stake.the_match} by {lead.abs()}"
 }
 
 fn news() -> Text {

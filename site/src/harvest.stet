@@ -4,10 +4,10 @@ import extra/data_table
 import ./rules/bloom { Score, drinker, score }
 import ./rules/garden { Seed }
 import ./rules/journal { Setup, Stage }
-import ./session { name_of }
+import ./session
 import ./shower
 import ./standing { Totals }
-import ./status { in_words }
+import ./words { in_words, name_of }
 
 pub data Crop { source: Text, marigold: Int, violet: Int }
 pub Crop is fields.Fields
@@ -67,7 +67,7 @@ view Hindsight() {
 
   if best.lead < 0 and session.current.total().lead_of(:marigold) <= 0 {
     <p class="hindsight">
-      "You could have won{session.the_match} by {-best.lead}, with {in_words(best.first)} and {in_words(best.second)}."
+      "You could have won{words.stake.the_match} by {-best.lead}, with {in_words(best.first)} and {in_words(best.second)}."
     </p>
   }
 }

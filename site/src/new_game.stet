@@ -4,6 +4,7 @@ import ./record_book { RecordNotice }
 import ./rules/opponent { Opponent }
 import ./rules/record { is_lost_by_leaving }
 import ./session
+import ./words { name_of }
 
 table manner_of(rival: Opponent) -> Str {
   :jackrabbit => "Easy. Plants in a hurry, and loves to gamble on an early call."
@@ -57,7 +58,7 @@ pub view NewGame(on.close) {
       </label>
       if @is_forfeit {
         <p class="alert warning">
-          "Leaving this match counts as a loss against the {session.name_of(:violet)}."
+          "Leaving this match counts as a loss against the {name_of(:violet)}."
         </p>
       } else if session.is_under_way {
         <p class="muted">{warning()}</p>

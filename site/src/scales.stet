@@ -8,7 +8,8 @@ import ./rules/game { opening_seeds }
 import ./rules/garden { rain_for }
 import ./rules/outlook { Weighing, weigh }
 import ./rules/replies { Verdict }
-import ./session { name_of }
+import ./session
+import ./words { name_of }
 
 pub live can_call = session.can_play and session.current.allows(:call)
 
@@ -72,7 +73,8 @@ view Pans(weighing: Weighing) {
   </p>
   <p class="pan">
     if call.upsets == 0 {
-      <b>"Call: {sure_win()}"</b>"By {call.strongest.lead} at worst, whatever two seeds follow."
+      <b>"Call: {words.stake.sure_win}"</b>
+      "By {call.strongest.lead} at worst, whatever two seeds follow."
     } else {
       <b>"Call: {outcome(call.strongest.lead)}"</b>"At worst. {risk_of(call)}"
     }
@@ -80,7 +82,7 @@ view Pans(weighing: Weighing) {
 }
 
 fn risk_of(call: Verdict) -> Text {
-  odds = "{call.upsets.with_commas()} of {call.tested.with_commas()} replies would win or tie{session.the_match}"
+  odds = "{call.upsets.with_commas()} of {call.tested.with_commas()} replies would win or tie{words.stake.the_match}"
   if session.setup.opponent is some(rival) and rival.finds_best_reply() {
     return "{odds}, and the {rival.title} will find the best one."
   }
@@ -88,16 +90,9 @@ fn risk_of(call: Verdict) -> Text {
   "{odds}."
 }
 
-fn sure_win() -> Text {
-  if session.stage == :second_game { "a sure win of the match" } else { "a sure win" }
-}
-
 fn outcome(lead: Int) -> Text {
-  if lead == 0 {
-    return if session.stage == :second_game { "tie the match" } else { "a tie" }
-  }
-
-  "{if lead > 0 { "win" } else { "lose" }}{session.the_match} by {lead.abs()}"
+  if lead == 0 { return words.stake.tie }
+  "{if lead > 0 { "win" } else { "lose" }}{words.stake.the_match} by {lead.abs()}"
 }
 
 const steepest_tilt = 8.0

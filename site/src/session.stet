@@ -28,18 +28,6 @@ pub live is_opponents_turn = @saved_game.is_opponents_turn()
 pub live can_take_back = @saved_game.allowed_take_back() is not none
 pub live just_taken_back = @saved_game.just_taken_back()
 
-// This follows "win" or "lose" wherever the page judges a second game.
-pub live the_match: Text = if @stage == :second_game { " the match" } else { "" }
-
-pub fn name_of(gardener: Gardener) -> Text {
-  match (gardener, @setup.opponent) {
-    (:marigold, none) => "Marigold"
-    (:violet, none) => "Violet"
-    (:marigold, some(_)) => "You"
-    (:violet, some(rival)) => rival.title
-  }
-}
-
 pub fn start(rival: Opponent?, first: Gardener, is_match: Bool) {
   // A match needs a number that no other tab has recorded.
   recorded = record_book.read_again()

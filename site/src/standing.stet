@@ -4,9 +4,9 @@ import fields
 import extra/data_table
 import ./record_book { RecordAgainst }
 import ./rules/bloom { Score }
-import ./rules/garden { Gardener }
-import ./session { name_of }
+import ./session
 import ./shower
+import ./words { ahead, leader, name_of }
 
 pub view Standing() {
   match session.stage {
@@ -24,16 +24,6 @@ fn carried_lead() -> Text {
   }
 
   "{ahead(lead, "lead")} by {lead.abs()} from game 1."
-}
-
-fn leader(marigolds_lead: Int) -> Gardener {
-  if marigolds_lead > 0 { :marigold } else { :violet }
-}
-
-// Whoever is ahead and what they do, as in "You win" or "Tortoise leads".
-pub fn ahead(marigolds_lead: Int, verb: Str) -> Text {
-  is_you = marigolds_lead > 0 and session.setup.opponent is not none
-  "{name_of(leader(marigolds_lead))} {verb}{if is_you { "" } else { "s" }}"
 }
 
 pub data Line { title: Text, marigold: Int, violet: Int }

@@ -1,7 +1,7 @@
 // Says whose turn it is, and what has just happened.
-import ./rules/garden { Gardener, Planting }
-import ./rules/plots { plot_name }
-import ./session { name_of }
+import ./rules/garden { Gardener }
+import ./session
+import ./words { in_words, name_of }
 
 pub view Status() {
   <div role="status">
@@ -39,10 +39,5 @@ fn news_of_call(caller: Gardener) -> Text {
   called = "{name_of(caller)} called the shower!"
   verdict = session.opponent_verdict else return called
   upsets = if verdict.upsets == 0 { "none" } else { verdict.upsets.with_commas() }
-  "{called} It tested all {verdict.tested.with_commas()} pairs of seeds you could bury, and {upsets} would win or tie{session.the_match}."
-}
-
-pub fn in_words(planting: Planting) -> Text {
-  article = if planting.seed == :ironwood { "an" } else { "a" }
-  "{article} {planting.seed.title.lower_ascii()} at {plot_name(planting.plot)}"
+  "{called} It tested all {verdict.tested.with_commas()} pairs of seeds you could bury, and {upsets} would win or tie{words.stake.the_match}."
 }

@@ -5,6 +5,7 @@ import ../rules/game { bursting_seeds }
 import ../rules/garden { Garden, Rain }
 import ../rules/plots { Plot, plot_count }
 import ../rules/soil { Sip }
+import ../words { signed }
 import ./blossoms { color_of }
 import ./brush { Pen, outline, polygon }
 import ./ground {
@@ -85,8 +86,4 @@ fn paint_change(pen: Pen, plot: Plot, change: Score) {
     pen.fill_style = color
     pen.fill_text(signed(points), at.x + across, at.y + 7.0, max_width: 44)
   }
-}
-
-pub fn signed(points: Int) -> Text {
-  if points < 0 { "−{-points}" } else { "+{points}" }
 }
