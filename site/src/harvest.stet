@@ -1,29 +1,24 @@
 // Where the points came from, and what to do once the game is settled.
-import fields
-import extra/data_table
 import ./rules/bloom { Score, drinker, score }
 import ./rules/garden { Seed }
 import ./rules/journal { Setup, Stage }
+import ./score_table { ScoreRow, ScoreTable }
 import ./session
 import ./shower
 import ./standing { Totals }
-import ./words { in_words, name_of }
+import ./words { in_words }
 
-pub data Crop { source: Text, marigold: Int, violet: Int }
-pub Crop is fields.Fields
-
-fn crop_of(seed: Seed) -> Crop {
+fn crop_of(seed: Seed) -> ScoreRow {
   ground = session.current.garden
   points = score(ground, shower.sips_so_far.filter(sip => drinker(ground, sip).seed == seed))
-  Crop { source: seed.title, marigold: points.marigold, violet: points.violet }
+  ScoreRow(seed.title, points)
 }
 
 // The call has a row only in a game that was called.
-fn all_crops() -> List<Crop> {
+fn all_crops() -> List<ScoreRow> {
   var rows = Seed.all.map(seed => crop_of(seed))
   if session.current.caller is some(caller) {
-    Score { marigold, violet } = Score {}.with_bonus(caller)
-    rows.push(Crop { source: "The call", marigold, violet })
+    rows.push(ScoreRow("The call", Score {}.with_bonus(caller)))
   }
 
   rows
@@ -31,16 +26,10 @@ fn all_crops() -> List<Crop> {
 
 pub view Harvest() {
   live crops = all_crops()
-  live columns = [
-    data_table.column("source", "Points from", sortable: false),
-    data_table.column("marigold", name_of(:marigold), sortable: false, numeric: true),
-    data_table.column("violet", name_of(:violet), sortable: false, numeric: true),
-  ]
-  live table = data_table.table(@crops, crop => crop.source, @columns)
 
   // A match's ending is long, so it goes first, where it's seen without scrolling.
   if shower.is_settled and session.stage == :second_game { <Totals/><Ending/> }
-  <data_table.Table table={@table} label="Where the points came from" cards={false}/>
+  <ScoreTable rows={@crops} heading="Points from" label="Where the points came from"/>
   if shower.is_settled and session.stage != :second_game { <Ending/> }
 }
 
