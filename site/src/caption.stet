@@ -48,7 +48,7 @@ fn describe(plot: Plot) -> Text {
 
 fn describe_in_bloom(plot: Plot) -> Text {
   bed = session.current.garden.beds[plot]
-  held = bed.soil.holds(forecast.rain).with_noun("drop", "drops")
+  held = bed.soil.holds(shower.rain).with_noun("drop", "drops")
   ground = "{plot_name(plot)} has given {drunk_from(shower.sips_so_far, plot)} of its {held}."
   plant = bed.plant else return ground
   points = shower.sips_so_far.count(sip => sip.plant == plot) * plant.seed.worth

@@ -1,7 +1,7 @@
 // Tells the bloom a day at a time, with the score so far.
 import icons { Icon }
 import ./rules/bloom { day_count, drinker, ironwood_wakes, last_poppy_day, score }
-import ./rules/garden { Gardener, Seed, rain_for }
+import ./rules/garden { Gardener, Seed }
 import ./session
 import ./shower
 import ./words { ahead, name_of }
@@ -48,7 +48,7 @@ fn headline() -> Text {
 
 fn news() -> Text {
   if shower.day == 0 {
-    return "A {rain_for(session.current.buried).name} leaves {drops_fallen()} drops in the soil."
+    return "A {shower.rain.name} leaves {drops_fallen()} drops in the soil."
   }
 
   if shower.time == F64(day_count) {
@@ -79,7 +79,7 @@ fn news_of_waking() -> Text {
 }
 
 fn drops_fallen() -> Int {
-  session.current.garden.beds.sum(bed => bed.soil.holds(rain_for(session.current.buried)))
+  session.current.garden.beds.sum(bed => bed.soil.holds(shower.rain))
 }
 
 fn drops_today(seed: Seed) -> Text {

@@ -3,7 +3,7 @@ import storage
 import ./hand
 import ./rules/bloom { Score, bloom_after, score_after }
 import ./rules/game { bursting_seeds }
-import ./rules/garden { Rain, rain_for }
+import ./rules/garden { Rain }
 import ./rules/soil { Sip }
 import ./session
 
@@ -13,12 +13,7 @@ pub live is_on = @setting.value
 var picked: Rain? = none
 
 // A seed that's held over the board swells the cloud too.
-live soonest = soonest_after(if hand.is_over_board { 1 } else { 0 })
-
-// The rain that has been called, or else the one that a call would bring after this many seeds.
-fn soonest_after(seeds: Int) -> Rain {
-  rain_for(min(session.current.buried + seeds + 2, session.current.rains_at))
-}
+live soonest = session.current.soonest_rain(more_seeds: if hand.is_over_board { 1 } else { 0 })
 
 // The board shows the drops of this rain.
 pub live rain = if @picked is some(chosen) and can_fall(chosen) { chosen } else { @soonest }
@@ -79,7 +74,7 @@ pub view Forecast() {
 
 fn when_it_falls(kind: Rain) -> Text {
   if not can_fall(kind) {
-    return if kind == soonest_after(0) { "only if called now" } else { "won’t fall" }
+    return if kind == session.current.soonest_rain() { "only if called now" } else { "won’t fall" }
   }
 
   if session.current.caller is not none { return "on its way" }

@@ -2,6 +2,7 @@ import test_tabs { BrowserTab, TestColor, css, wait }
 import ./paint/layout { center_of, drop_spot }
 import ./rules/desert { desert }
 import ./rules/game { Game, Move }
+import ./rules/garden { rain_for }
 import ./rules/helpers { ironwood, lily, named, poppy }
 import ./rules/plots { plot_name }
 import ./rules/positions { all_but_one, caught_napping, poppy_rush }

@@ -5,7 +5,6 @@ import widgets/dialog
 import ./forecast
 import ./rules/bloom { call_bonus }
 import ./rules/game { opening_seeds }
-import ./rules/garden { rain_for }
 import ./rules/outlook { Weighing, weigh }
 import ./rules/replies { Verdict }
 import ./session
@@ -18,7 +17,7 @@ pub action offer_call() {
 
   if not @can_call { return }
   asked_in = session.current
-  rain = rain_for(asked_in.buried + 2).name
+  rain = asked_in.soonest_rain().name
   detail = "You give up this move, and score {call_bonus} points. {name_of(asked_in.turn.rival())} buries two last seeds, and then a {rain} falls."
   is_sure = await dialog.confirm(
     "Call the one shower?",

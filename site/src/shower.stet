@@ -7,6 +7,7 @@ const last_day = F64(day_count)
 const seconds_a_day = 1.9
 
 pub live is_on = session.current.has_rained()
+pub live rain = session.current.garden.rain()
 pub live sips = bloom(session.current.garden)
 
 // This is counted in days. A finished game opens on its last, so that a reload brings no more rain.

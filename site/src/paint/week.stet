@@ -4,7 +4,7 @@ import browser
 import math { pi }
 import ../rules/bloom { day_count, drinker, ironwood_wakes }
 import ../rules/game { bursting_seeds }
-import ../rules/garden { Garden, Rain, rain_for }
+import ../rules/garden { Garden, Rain }
 import ../rules/plots { Plot, plot_count }
 import ../rules/soil { Sip }
 import ./brush { Pen, between, outline, ramp, rgb, scatter }
@@ -32,7 +32,7 @@ pub fn paint_week(pen: Pen, garden: Garden, sips: [Sip], time: F64, name_size: F
   }
 
   paint_plants(pen, garden, sips, time)
-  if gloom > 0.0 { paint_storm(pen, rain_for(garden.seed_count()), gloom, time) }
+  if gloom > 0.0 { paint_storm(pen, garden.rain(), gloom, time) }
 }
 
 // Once it has rained the cloud is gone for good, and the sun takes the week to cross the sky.
@@ -65,7 +65,7 @@ fn paint_plants(pen: Pen, garden: Garden, sips: [Sip], time: F64) {
 // that nobody drinks dry up on the last day.
 fn paint_drinking(pen: Pen, garden: Garden, plot: Plot, sips: [Sip], time: F64) {
   drunk_here = sips.filter(sip => sip.from == plot)
-  count = garden.beds[plot].soil.holds(rain_for(garden.seed_count()))
+  count = garden.beds[plot].soil.holds(garden.rain())
   for slot in 0..count {
     falls_at = -1.8 + scatter(plot, slot)
     var size = 5.0 * ramp(time, falls_at, falls_at + 0.2) * (1.0 - ramp(time, 6.3, 7.0))

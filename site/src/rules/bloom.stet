@@ -72,6 +72,7 @@ pub fn bloom(garden: Garden) -> List<Sip> {
 
   // The number of seeds decides which rain falls, and it blooms just as its forecast did.
   claim result == bloom_after(rain, garden)
+  claim garden.rain() == rain
 
   // Plants never drink more whole drops from a plot than that rain left there.
   claim every plot: Plot {

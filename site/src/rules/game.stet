@@ -1,13 +1,16 @@
 // Whose turn it is, what they may do, and when the shower comes.
 import json { Json }
 import ./bloom { Lead, Score, final_score }
-import ./garden { Garden, Gardener, Planting }
+import ./garden { Garden, Gardener, Planting, Rain, rain_for }
 
 // Nobody may call the shower until this many seeds are buried.
 pub const opening_seeds = 6
 
 // If nobody calls, the cloud bursts by itself at this many.
 pub const bursting_seeds = 16
+
+// After a call, the rival buries this many.
+const last_seeds = 2
 
 pub type Move = plant(Planting) | call
 pub Move is Json
@@ -47,6 +50,11 @@ pub fn Game.new(garden: Garden, first: Gardener, carried: Score = Score {}) -> G
 pub fn Game.seeds_to_go(self) -> Int { @rains_at - @buried }
 
 pub fn Game.has_rained(self) -> Bool { @seeds_to_go() == 0 }
+
+// The rain that has been called, or else the one that a call would bring, now or after more seeds.
+pub fn Game.soonest_rain(self, more_seeds: Int = 0) -> Rain {
+  rain_for(min(@buried + more_seeds + last_seeds, @rains_at))
+}
 
 // This game's points alone.
 pub fn Game.score(self) -> Score {
@@ -108,6 +116,9 @@ pub fn Game.play(edit self, move: Move) {
       and @turn == (old @turn).rival()
       and @seeds_to_go() == 2
   }
+
+  // It brings the rain that was forecast for it.
+  claim if succeeds and move is :call { rain_for(@rains_at) == old @soonest_rain() }
 
   // Until it rains, any seed that's left in the pouch can go in any plot with no rock or seed.
   claim if move is :plant(Planting { seed, plot }) {

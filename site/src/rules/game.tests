@@ -63,6 +63,20 @@ test "whenever the call comes, there's a seed to bury until it rains" (
   expect game.buried == if calls_at == 16 { 16 } else { calls_at + 2 }
 }
 
+test "the soonest rain is the one that a call then brings" {
+  calls_at = each(opening_seeds..bursting_seeds)
+  var game = Game(desert(1), :marigold)
+  var foreseen = List<Rain>()
+  while not game.has_rained() {
+    if game.buried == calls_at - 1 { foreseen.push(game.soonest_rain(more_seeds: 1)) }
+    if game.buried >= calls_at { foreseen.push(game.soonest_rain()) }
+    if game.buried == calls_at { game.play(:call) }
+    game.play(:plant(game.garden.choices(game.turn)[0]))
+  }
+
+  expect foreseen == List.filled(3, game.garden.rain())
+}
+
 test "a carried score counts in the total, and not in the game's own score" {
   var game = Game(all_of(:sand), :violet, carried: Score { marigold: 64, violet: 29 })
   game.play(:plant(poppy("D3")))

@@ -58,6 +58,9 @@ pub data Garden { beds: List<Bed> } where beds.size == plot_count
 
 pub fn Garden.seed_count(self) -> Int { @beds.count(bed => bed.plant is not none) }
 
+// The rain that falls on these seeds, if no more are buried.
+pub fn Garden.rain(self) -> Rain { rain_for(@seed_count()) }
+
 pub fn Garden.left_in_pouch(self, owner: Gardener, seed: Seed) -> Int {
   seed.in_pouch - @beds.count(bed => bed.plant == Plant { seed, owner })
 }
