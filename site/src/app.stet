@@ -32,7 +32,7 @@ claim never uses Storage.set except [
   ForecastSwitch,
 ]
 
-claim never uses session.take_back except [TakeBackButton, keys.press]
+claim never uses session.take_back except [TakeBackButton, keys.run_shortcut]
 claim never uses session.start except [NewGame, Harvest]
 claim never uses session.start_second_game except [Harvest]
 
@@ -59,9 +59,9 @@ view Page() {
     class="dark"
     class.second-game={session.stage == :second_game}
     on.mount={gestures.stop_echoes()}
-    on.mousedown={gestures.press(event)}
-    on.mouseup={gestures.release(event)}
-    on.keydown={keys.press(event)}
+    on.mousedown={gestures.judge_page_press(event)}
+    on.mouseup={gestures.remember_click(event)}
+    on.keydown={keys.run_shortcut(event)}
   >
     <header>
       <h1>"Call the One Shower"</h1>

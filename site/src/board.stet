@@ -40,34 +40,30 @@ fn plot_at_pointer(event: PointerEvent) -> Plot? {
 }
 
 // A click buries only where the press began, so sliding off a plot calls it off.
-var pressed: Plot? = none
-
-// The rest of a double click on a button neither buries a seed nor tries one.
-var is_echo = false
+var pressed_plot: Plot? = none
 
 // A finger can't hover, so its first tap on a plot only shows what the seed would do there.
-fn press(event: PointerEvent) {
+fn begin_click(event: PointerEvent) {
+  gestures.judge_board_press(event)
   plot = plot_at_pointer(event)
-  @is_echo = gestures.is_echo(event)
-  @pressed = if event.touch and hand.cursor != plot { none } else { plot }
+  @pressed_plot = if event.touch and hand.cursor != plot { none } else { plot }
 }
 
-fn release(event: PointerEvent) {
-  if @is_echo { return }
+fn end_click(event: PointerEvent) {
+  if gestures.is_board_press_echo { return }
   hand.hold_over(plot_at_pointer(event), is_by_touch: event.touch)
-  if event.button == 0 and hand.cursor == @pressed { hand.bury() }
-  @pressed = none
+  if event.button == 0 and hand.cursor == @pressed_plot { hand.bury() }
+  @pressed_plot = none
 }
 
-fn press_key(event: KeyEvent) {
+fn steer_by_key(event: KeyEvent) {
   match event.key {
     "ArrowLeft" => hand.move_cursor(:left)
     "ArrowRight" => hand.move_cursor(:right)
     "ArrowUp" => hand.move_cursor(:up)
     "ArrowDown" => hand.move_cursor(:down)
-    // A key that's held may have gone down in a dialog, which then gave the focus back.
-    "Enter" | " " => if not event.repeat { hand.bury() }
-    "Escape" => if not event.repeat { hand.hold_over(none) }
+    "Enter" | " " => if not gestures.is_held(event) { hand.bury() }
+    "Escape" => if not gestures.is_held(event) { hand.hold_over(none) }
     else => return
   }
 
@@ -106,9 +102,9 @@ pub view Board() {
     on.mount={follow_size(element)}
     on.pointermove={if not event.touch { hand.hold_over(plot_at_pointer(event)) }}
     on.pointerleave={if not event.touch { hand.hold_over(none) }}
-    on.pointerdown={press(event)}
-    on.pointerup={release(event)}
-    on.pointercancel={@pressed = none}
-    on.keydown={press_key(event)}
+    on.pointerdown={begin_click(event)}
+    on.pointerup={end_click(event)}
+    on.pointercancel={@pressed_plot = none}
+    on.keydown={steer_by_key(event)}
   ></canvas>
 }

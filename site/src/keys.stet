@@ -1,5 +1,6 @@
 // The shortcuts that work anywhere on the page.
 import widgets/shortcuts { Command }
+import ./gestures
 import ./hand
 import ./rules/garden { Seed }
 import ./scales
@@ -17,12 +18,11 @@ pub const commands: List<Command<Shortcut>> = [
 
 var listener = shortcuts.Listener()
 
-pub fn press(event: KeyEvent) {
+pub fn run_shortcut(event: KeyEvent) {
   match @listener.press(event, commands) {
     some(:pick(seed)) => hand.pick(seed)
     some(:call) => scales.offer_call()
-    // A key that's held down would spend a friend's take-back too.
-    some(:take_back) => if not event.repeat { take_back.press() }
+    some(:take_back) => if not gestures.is_held(event) { take_back.return_seed() }
     none => {}
   }
 }

@@ -3,7 +3,7 @@ import icons { Icon }
 import ./hand
 import ./session
 
-pub fn press() {
+pub fn return_seed() {
   if not session.can_take_back { return }
   session.take_back()
 
@@ -12,7 +12,7 @@ pub fn press() {
 }
 
 pub view TakeBackButton() {
-  <button class="take-back" disabled={not session.can_take_back} on.click={press()}>
+  <button class="take-back" disabled={not session.can_take_back} on.click={return_seed()}>
     <Icon name={icons.undo_2}/>"Take back"
   </button>
 }
