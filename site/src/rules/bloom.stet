@@ -31,6 +31,9 @@ spec fn drops_left_by(rain: Rain, soil: Soil) -> Int {
 
 claim every rain: Rain, soil: Soil { soil.holds(rain) == drops_left_by(rain, soil) }
 
+// So the rain that the page shows is the one that `bloom` drinks from.
+claim every garden: Garden { garden.rain() == rain_due(garden.seed_count()) }
+
 // README.md's table of seeds: whether the plant reaches for this drop, in a week with these sips.
 spec fn is_in_reach(garden: Garden, week: [Sip], sip: Sip) -> Bool {
   match garden.beds[sip.plant].plant?.seed {
@@ -72,7 +75,6 @@ pub fn bloom(garden: Garden) -> List<Sip> {
 
   // The number of seeds decides which rain falls, and it blooms just as its forecast did.
   claim result == bloom_after(rain, garden)
-  claim garden.rain() == rain
 
   // Plants never drink more whole drops from a plot than that rain left there.
   claim every plot: Plot {
