@@ -1,9 +1,27 @@
 import test_tabs { css, open_tab, wait }
 import ./rules/helpers { buried }
 import ./rules/positions { close_race, ended_at, poppy_rush, won_by_16 }
-import ./steps { call_the_shower, click_plot, open_game, open_saved, text_of }
+import ./steps { call_the_shower, click_plot, open_game, open_saved, pan_title, text_of }
 
 with test_tabs
+
+test "README.md's first game goes as it says" {
+  set_time_limit(120s)
+  tab = open_tab("/")
+  tab.set_frame_rate(2)
+  for (yours, answer) in [("D3", "E4"), ("E3", "E6"), ("D6", "D8")] {
+    click_plot(tab, yours)
+    wait(2s)
+    expect text_of(tab, ".news") == "Jackrabbit buried an ironwood at {answer}."
+  }
+
+  expect pan_title(tab, "Call") == "Call: lose by 3"
+  call_the_shower(tab)
+  wait(25s)
+  expect text_of(tab, ".headline") == "Jackrabbit wins by 3"
+  expect text_of(tab, ".scoreboard dd") == "50 | 53"
+  expect text_of(tab, "tbody td:nth-child(2)") == "25 | 0 | 0 | 25"
+}
 
 test "the guide opens and closes" {
   tab = open_tab("/")
