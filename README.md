@@ -122,10 +122,9 @@ page works out the move itself. If it stalls, the opponent goes on thinking, wit
 it's answered.
 
 Of 360 single games between the opponents, 224 ended in a call, and the caller won 93 of those and
-tied
-7. The Jackrabbit won 57 of its 155 calls, the Coyote 33 of 66, and the Tortoise all 3, though two
-   Tortoises never called. The second to plant won 212 games, and the first 135. These are `duel` in
-   site/src/rules/opponent.tests, for each of the nine pairings in deserts 0 to 39.
+tied seven. The Jackrabbit won 57 of its 155 calls, the Coyote 33 of 66, and the Tortoise all 3,
+though two Tortoises never called. The second to plant won 212 games, and the first 135. These are
+`duel` in site/src/rules/opponent.tests, for each of the nine pairings in deserts 0 to 39.
 
 ### Saving, and several tabs
 
